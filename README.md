@@ -1,0 +1,3 @@
+# Shearing Shed Tally Board
+
+An HTTP service that records the sheep counted out of each stand's pen.

@@ -1,0 +1,38 @@
+// The routes by which the shed manager enters a day's shearing.
+import error
+import json { Json }
+import time
+import server/http { Request, Response, Staff }
+import server/verbs { Verbs }
+import ./state { database }
+import ./tally { Day, Name, Refusal, Stand }
+
+pub fn add_routes(edit router: http.Router<Text>) {
+  router.write("POST /days/:date/stands", add_shearer)
+}
+
+data NewShearer is Json { stand: Stand, shearer: Name }
+
+fn add_shearer(
+  manager: Staff<Text>,
+  request: Request,
+  date: time.Date,
+  new: NewShearer,
+) -> Response {
+  change_day(manager, request, date, day => day.add_shearer(new.stand, new.shearer))
+}
+
+// Checks and saves an entry in one change, so two that arrive together can't both pass a check.
+fn change_day(
+  manager: Staff<Text>,
+  request: Request,
+  date: time.Date,
+  enter: pure fn(edit Day) fails Refusal,
+) -> Response {
+  database.write(request, manager, (state, _) => {
+    var day = state.day(date)
+    enter(edit day) catch refusal { fail error.conflict(refusal.message, code: "{refusal}") }
+    state.save_day(date, day)
+    http.empty(204)
+  })
+}

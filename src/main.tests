@@ -1,0 +1,58 @@
+// These tests run the real server on a simulated network, disk and clock.
+import json
+import server/scenarios { Reply, TestClient, anonymous, as_user, kill, start }
+
+with scenarios
+
+const manager_token = "the-managers-long-token"
+const reader_token = "the-screens-long-token"
+const today = "/days/2027-03-01"
+
+fn with_server(scene: fn()) {
+  tokens = ["MANAGER_TOKENS=mere:{manager_token}", "READER_TOKENS=wall:{reader_token}"]
+  scenarios.run(main, settings: tokens, scene)
+}
+
+fn manager() -> TestClient {
+  as_user("mere").with_header("authorization", "Bearer {manager_token}")
+}
+
+fn reader() -> TestClient {
+  as_user("wall").with_header("authorization", "Bearer {reader_token}")
+}
+
+fn add_shearer(stand: Int, name: Str) -> Reply {
+  manager().post("{today}/stands", json.object().put("stand", stand).put("shearer", name).finish())
+}
+
+fn is_refused(reply: Reply, status: Int, code: Str) -> Bool {
+  reply.status() == status and reply.text_at("error") == code
+}
+
+test "a stand has one shearer and a shearer one stand, even after a crash" {
+  with_server(() => {
+    expect add_shearer(1, "Tama").status() == 204
+    kill()
+    start([])
+    expect is_refused(add_shearer(1, "Bruce"), 409, "stand_taken")
+    expect is_refused(add_shearer(2, " TAMA"), 409, "name_taken")
+    expect manager().post("/days/2027-03-02/stands", `{"stand":1,"shearer":"Tama"}`).status() == 204
+  })
+}
+
+test "a shearer needs a real date, stand and name" {
+  with_server(() => {
+    for stand in [-1, 0, 101] { expect add_shearer(stand, "Tama").status() == 400 }
+    for name in ["", " ", "a\nb", "ā".repeat(101)] { expect add_shearer(1, name).status() == 400 }
+    expect manager().post("/days/2027-02-30/stands", `{"stand":1,"shearer":"Tama"}`).status() == 404
+    expect add_shearer(100, "ā".repeat(100)).status() == 204
+  })
+}
+
+test "only a manager adds a shearer" {
+  with_server(() => {
+    body = `{"stand":1,"shearer":"Tama"}`
+    expect anonymous().post("{today}/stands", body).status() == 401
+    expect reader().post("{today}/stands", body).status() == 403
+  })
+}

@@ -5,10 +5,11 @@ import time
 import server/http { Request, Response, Staff }
 import server/verbs { Verbs }
 import ./state { database }
-import ./tally { Day, Name, Refusal, Stand }
+import ./tally { Count, Day, Name, Refusal, Run, Stand }
 
 pub fn add_routes(edit router: http.Router<Text>) {
   router.write("POST /days/:date/stands", add_shearer)
+  router.write("POST /days/:date/stands/:stand/runs/:run/count", count_out)
 }
 
 data NewShearer is Json { stand: Stand, shearer: Name }
@@ -22,6 +23,19 @@ fn add_shearer(
   change_day(manager, request, date, day => day.add_shearer(new.stand, new.shearer))
 }
 
+data Counted is Json { count: Count }
+
+fn count_out(
+  manager: Staff<Text>,
+  request: Request,
+  date: time.Date,
+  stand: Stand,
+  run: Run,
+  counted: Counted,
+) -> Response {
+  change_day(manager, request, date, day => day.count_out(stand, run, counted.count))
+}
+
 // Checks and saves an entry in one change, so two that arrive together can't both pass a check.
 fn change_day(
   manager: Staff<Text>,
@@ -31,7 +45,10 @@ fn change_day(
 ) -> Response {
   database.write(request, manager, (state, _) => {
     var day = state.day(date)
-    enter(edit day) catch refusal { fail error.conflict(refusal.message, code: "{refusal}") }
+    enter(edit day) catch refusal {
+      fail error.new(refusal.status, refusal.message, code: "{refusal}")
+    }
+
     state.save_day(date, day)
     http.empty(204)
   })

@@ -8,10 +8,12 @@ import server/http
 import server/saved_state
 import ./access
 import ./entries
+import ./screens
 import ./state { database }
 
 fn add_routes(edit router: http.Router<Text>) {
   entries.add_routes(edit router)
+  screens.add_routes(edit router)
   router.health("/healthz", () => true)
 }
 
@@ -23,7 +25,7 @@ fn main() {
   http_config = http.Config {
     max_body: 4_096,
     staff_role: access.manager_role,
-    logged_params: ["date"],
+    logged_params: ["date", "stand", "run"],
   }
 
   // Check the settings first, since opening the data may upgrade it, and that can't be undone.

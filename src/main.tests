@@ -56,3 +56,36 @@ test "only a manager adds a shearer" {
     expect reader().post("{today}/stands", body).status() == 403
   })
 }
+
+fn count_out(stand: Int, run: Int, count: Int) -> Reply {
+  manager().post("{today}/stands/{stand}/runs/{run}/count", "\{\"count\":{count}}")
+}
+
+fn todays_board() -> Reply { reader().get("{today}/board") }
+
+test "a tally is the sum of the runs, in whatever order they're entered" {
+  with_server(() => {
+    _ = add_shearer(1, "Tama")
+    for (run, count) in [(3, 48), (1, 52), (2, 0)] {
+      expect count_out(1, run, count).status() == 204
+    }
+
+    expect todays_board().int_at("places.0.tally") == 100
+    expect todays_board().json_at("places.0.runs")
+      == `[{"run":1,"count":52},{"run":2,"count":0},{"run":3,"count":48}]`
+    expect reader().get("/days/2027-03-02/board").body == `{"date":"2027-03-02","places":[]}`
+  })
+}
+
+test "a count that's negative, repeated or for an empty stand changes nothing" {
+  with_server(() => {
+    _ = add_shearer(1, "Tama")
+    _ = count_out(1, 1, 52)
+    before = todays_board().body
+    for count in [-1, 100_001] { expect count_out(1, 2, count).status() == 400 }
+    for run in [0, 51] { expect count_out(1, run, 5).status() == 404 }
+    expect is_refused(count_out(1, 1, 53), 409, "already_counted")
+    expect is_refused(count_out(2, 1, 53), 404, "empty_stand")
+    expect todays_board().body == before
+  })
+}

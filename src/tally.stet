@@ -1,10 +1,13 @@
-// A day's shearing: who is on each stand.
+// A day's shearing: who is on each stand, and what was counted out of his pen after each run.
 import error
+import maps
 import unicode
 import server/store
 
 // These sizes are far beyond any real shed's, and bound what one day can store.
 pub type Stand = Int where 1 <= it <= 100
+pub type Run = Int where 1 <= it <= 50
+pub type Count = Int where 0 <= it <= 100_000
 
 pub type Name = Text where is_name(it), "must be 1 to 100 printable characters"
 
@@ -14,16 +17,26 @@ fn is_name(text: Str) -> Bool {
     and not text.chars.any(char => char.is_unsafe_to_print())
 }
 
-pub data Shearer { name: Name }
+// Only the latest count of each run is kept, and no total, so a tally can't drift from its counts.
+pub data Shearer { name: Name, counts: Map<Run, Count> = Map() }
+
+pub fn Shearer.tally(self) -> Int {
+  claim result == @counts.values().sum()
+  claim result >= 0
+
+  Int(maps.sum(@counts, count => count))
+}
 
 pub type Day { pub readonly shearers: Map<Stand, Shearer> = Map() }
 pub Day is store.Row
 
 pub fn Day.new() -> Day { Day {} }
 
-pub table Refusal | message: error.Sentence {
-  stand_taken     | "That stand already has a shearer."
-  name_taken      | "That shearer is already on another stand."
+pub table Refusal | status: u16 | message: error.Sentence {
+  stand_taken     | 409         | "That stand already has a shearer."
+  name_taken      | 409         | "That shearer is already on another stand."
+  empty_stand     | 404         | "That stand has no shearer."
+  already_counted | 409         | "That run has already been counted out."
 }
 
 // Whether a shearer of this name is on any stand but the given one.
@@ -36,4 +49,40 @@ pub fn Day.add_shearer(edit self, stand: Stand, name: Name) {
   if @shearers.has(stand) { fail Refusal.stand_taken }
   if @is_elsewhere(name, stand) { fail Refusal.name_taken }
   @shearers[stand] = Shearer { name }
+}
+
+// The latest count of a run, or none if it hasn't been counted out.
+spec fn Day.count_of(self, stand: Stand, run: Run) -> Count? {
+  shearer = try @shearers.get(stand)
+  shearer.counts.get(run)
+}
+
+spec fn Day.tally_of(self, stand: Stand) -> Int {
+  shearer = @shearers.get(stand) else return 0
+  shearer.counts.values().sum()
+}
+
+spec fn Day.differs_only_in_run(self, before: Day, stand: Stand, run: Run) -> Bool {
+  (every other: Stand {
+    other == stand or identical(@shearers.get(other), before.shearers.get(other))
+  })
+    and (every other: Run {
+      other == run or @count_of(stand, other) == before.count_of(stand, other)
+    })
+    and @shearers.get(stand)?.name == before.shearers.get(stand)?.name
+}
+
+// Enters a run's first count.
+pub fn Day.count_out(edit self, stand: Stand, run: Run, count: Count) {
+  claim succeeds == ((old self).shearers.has(stand) and (old self).count_of(stand, run) is none)
+  claim if succeeds {
+    @count_of(stand, run) == count and @tally_of(stand) == (old self).tally_of(stand) + count
+  }
+
+  claim @differs_only_in_run(old self, stand, run)
+  claim if fails { identical(self, old self) }
+
+  edit shearer = @shearers.get(stand) else fail Refusal.empty_stand
+  if shearer.counts.has(run) { fail Refusal.already_counted }
+  shearer.counts[run] = count
 }

@@ -10,6 +10,7 @@ import ./tally { Count, Day, Name, Refusal, Run, Stand }
 pub fn add_routes(edit router: http.Router<Text>) {
   router.write("POST /days/:date/stands", add_shearer)
   router.write("POST /days/:date/stands/:stand/runs/:run/count", count_out)
+  router.write("POST /days/:date/stands/:stand/runs/:run/recount", recount)
 }
 
 data NewShearer is Json { stand: Stand, shearer: Name }
@@ -34,6 +35,17 @@ fn count_out(
   counted: Counted,
 ) -> Response {
   change_day(manager, request, date, day => day.count_out(stand, run, counted.count))
+}
+
+fn recount(
+  manager: Staff<Text>,
+  request: Request,
+  date: time.Date,
+  stand: Stand,
+  run: Run,
+  counted: Counted,
+) -> Response {
+  change_day(manager, request, date, day => day.recount(stand, run, counted.count))
 }
 
 // Checks and saves an entry in one change, so two that arrive together can't both pass a check.

@@ -89,3 +89,35 @@ test "a count that's negative, repeated or for an empty stand changes nothing" {
     expect todays_board().body == before
   })
 }
+
+fn recount(stand: Int, run: Int, count: Int, client: TestClient = manager()) -> Reply {
+  client.post("{today}/stands/{stand}/runs/{run}/recount", "\{\"count\":{count}}")
+}
+
+test "a recount replaces the count, and can itself be recounted" {
+  with_server(() => {
+    _ = add_shearer(1, "Tama")
+    for run in [1, 2] { _ = count_out(1, run, 50) }
+    for (count, tally) in [(53, 103), (53, 103), (0, 50), (49, 99)] {
+      expect recount(1, 2, count).status() == 204
+      expect todays_board().int_at("places.0.tally") == tally
+    }
+
+    expect recount(1, 2, -1).status() == 400
+    expect is_refused(recount(1, 3, 50), 409, "not_counted")
+    expect is_refused(recount(2, 1, 50), 404, "empty_stand")
+    expect todays_board().int_at("places.0.tally") == 99
+  })
+}
+
+test "a late retry of a recount doesn't undo the next one" {
+  with_server(() => {
+    _ = add_shearer(1, "Tama")
+    _ = count_out(1, 1, 50)
+    retrying = manager().with_header("idempotency-key", "first-recount")
+    expect recount(1, 1, 51, retrying).status() == 204
+    expect recount(1, 1, 52).status() == 204
+    expect recount(1, 1, 51, retrying).status() == 204
+    expect todays_board().int_at("places.0.tally") == 52
+  })
+}

@@ -36,7 +36,8 @@ pub table Refusal | status: u16 | message: error.Sentence {
   stand_taken     | 409         | "That stand already has a shearer."
   name_taken      | 409         | "That shearer is already on another stand."
   empty_stand     | 404         | "That stand has no shearer."
-  already_counted | 409         | "That run has already been counted out."
+  already_counted | 409         | "That run has already been counted out. Enter a recount to change it."
+  not_counted     | 409         | "That run hasn't been counted out."
 }
 
 // Whether a shearer of this name is on any stand but the given one.
@@ -84,5 +85,21 @@ pub fn Day.count_out(edit self, stand: Stand, run: Run, count: Count) {
 
   edit shearer = @shearers.get(stand) else fail Refusal.empty_stand
   if shearer.counts.has(run) { fail Refusal.already_counted }
+  shearer.counts[run] = count
+}
+
+// Replaces a run's disputed count, which may itself have been a recount.
+pub fn Day.recount(edit self, stand: Stand, run: Run, count: Count) {
+  claim succeeds == ((old self).count_of(stand, run) is not none)
+  claim if (old self).count_of(stand, run) is some(disputed) {
+    @count_of(stand, run) == count
+      and @tally_of(stand) == (old self).tally_of(stand) - disputed + count
+  }
+
+  claim @differs_only_in_run(old self, stand, run)
+  claim if fails { identical(self, old self) }
+
+  edit shearer = @shearers.get(stand) else fail Refusal.empty_stand
+  if not shearer.counts.has(run) { fail Refusal.not_counted }
   shearer.counts[run] = count
 }

@@ -1,17 +1,66 @@
-// The board: a day's shearers with their tallies, as callers are shown them.
+// The board: a day's shearers in ranking order, as callers are shown them.
 import json { Json }
 import time
-import ./tally { Count, Day, Name, Run, Shearer, Stand }
+import ./tally { Count, Day, Marks, Name, Run, Shearer, Stand }
 
 pub data RunCount is Json { run: Run, count: Count }
-pub data Place is Json { stand: Stand, shearer: Name, tally: Int, runs: List<RunCount> }
-pub data Board is Json { date: time.Date, places: List<Place> }
 
-pub fn Board.new(date: time.Date, day: Day) -> Board {
-  Board { date, places: day.shearers.map((stand, shearer) => place_of(stand, shearer)) }
+pub data Place is Json {
+  rank: Int,
+  stand: Stand,
+  shearer: Name,
+  tally: Int,
+  penalty_marks: Marks,
+  runs: List<RunCount>,
 }
 
-fn place_of(stand: Stand, shearer: Shearer) -> Place {
+pub data Board is Json { date: time.Date, places: List<Place> }
+
+spec fn Place.is_ahead_of(self, other: Place) -> Bool {
+  if @tally != other.tally { return @tally > other.tally }
+  if @penalty_marks != other.penalty_marks { return @penalty_marks < other.penalty_marks }
+  @stand < other.stand
+}
+
+spec fn Place.shows(self, shearer: Shearer) -> Bool {
+  @shearer == shearer.name
+    and @penalty_marks == shearer.penalty_marks
+    and @tally == shearer.counts.values().sum()
+}
+
+pub fn Board.new(date: time.Date, day: Day) -> Board {
+  // Every shearer has exactly one place, and every place is a shearer's.
+  claim every stand, _ in day.shearers { result.places.count(place => place.stand == stand) == 1 }
+  claim every place in result.places {
+    day.shearers.get(place.stand) is some(shearer) and place.shows(shearer)
+  }
+
+  // Nobody is ranked below someone he beat, and no two share a rank.
+  claim every i, place in result.places { place.rank == i + 1 }
+  claim every i, place in result.places {
+    every j in i + 1..result.places.size { place.is_ahead_of(result.places[j]) }
+  }
+
+  // Nobody is shown a tally that the runs beside it don't add up to.
+  claim every place in result.places { place.tally == place.runs.sum(each => each.count) }
+
+  ranked = day.shearers.entry_list()
+    .sorted_by(entry => (-entry.value.tally(), entry.value.penalty_marks, entry.key))
+  places = List.filled_by(ranked.size, i => Place(i + 1, ranked[i].key, ranked[i].value))
+  Board { date, places }
+}
+
+fn Place.new(rank: Int, stand: Stand, shearer: Shearer) -> Place {
+  claim result.rank == rank and result.stand == stand and result.shows(shearer)
+  claim result.tally == result.runs.sum(each => each.count)
+
   runs = shearer.counts.map((run, count) => RunCount { run, count }).sorted_by(each => each.run)
-  Place { stand, shearer: shearer.name, tally: shearer.tally(), runs }
+  Place {
+    rank,
+    stand,
+    shearer: shearer.name,
+    tally: shearer.tally(),
+    penalty_marks: shearer.penalty_marks,
+    runs,
+  }
 }

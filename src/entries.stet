@@ -5,12 +5,13 @@ import time
 import server/http { Request, Response, Staff }
 import server/verbs { Verbs }
 import ./state { database }
-import ./tally { Count, Day, Name, Refusal, Run, Stand }
+import ./tally { Count, Day, Marks, Name, Refusal, Run, Stand }
 
 pub fn add_routes(edit router: http.Router<Text>) {
   router.write("POST /days/:date/stands", add_shearer)
   router.write("POST /days/:date/stands/:stand/runs/:run/count", count_out)
   router.write("POST /days/:date/stands/:stand/runs/:run/recount", recount)
+  router.write("PUT /days/:date/stands/:stand/penalty-marks", set_penalty_marks)
 }
 
 data NewShearer is Json { stand: Stand, shearer: Name }
@@ -46,6 +47,18 @@ fn recount(
   counted: Counted,
 ) -> Response {
   change_day(manager, request, date, day => day.recount(stand, run, counted.count))
+}
+
+data Marked is Json { penalty_marks: Marks }
+
+fn set_penalty_marks(
+  manager: Staff<Text>,
+  request: Request,
+  date: time.Date,
+  stand: Stand,
+  marked: Marked,
+) -> Response {
+  change_day(manager, request, date, day => day.set_penalty_marks(stand, marked.penalty_marks))
 }
 
 // Checks and saves an entry in one change, so two that arrive together can't both pass a check.

@@ -1,6 +1,7 @@
 // These tests run the real server on a simulated network, disk and clock.
 import json
 import server/scenarios { Reply, TestClient, anonymous, as_user, kill, start }
+import ./board { Board }
 
 with scenarios
 
@@ -119,5 +120,40 @@ test "a late retry of a recount doesn't undo the next one" {
     expect recount(1, 1, 52).status() == 204
     expect recount(1, 1, 51, retrying).status() == 204
     expect todays_board().int_at("places.0.tally") == 52
+  })
+}
+
+fn set_marks(stand: Int, marks: Int) -> Reply {
+  manager().put("{today}/stands/{stand}/penalty-marks", "\{\"penalty_marks\":{marks}}")
+}
+
+// A board in short, as in "1 Tama 52, 2 Bruce 50".
+fn summary(shown: Reply) -> Text {
+  json.decode<Board>(shown.body).places
+    .map(place => "{place.rank} {place.shearer} {place.tally}")
+    .join(", ")
+}
+
+test "the board is ordered by tally, then penalty marks, then stand" {
+  with_server(() => {
+    for (stand, name) in [(10, "Hine"), (2, "Bruce"), (1, "Tama")] { _ = add_shearer(stand, name) }
+    expect summary(todays_board()) == "1 Tama 0, 2 Bruce 0, 3 Hine 0"
+
+    for stand in [1, 2, 10] { _ = count_out(stand, 1, 50) }
+    expect set_marks(1, 2).status() == 204
+    expect summary(todays_board()) == "1 Bruce 50, 2 Hine 50, 3 Tama 50"
+
+    _ = recount(1, 1, 51)  // One more sheep outweighs any number of marks.
+    expect summary(todays_board()) == "1 Tama 51, 2 Bruce 50, 3 Hine 50"
+  })
+}
+
+test "penalty marks are set as a total, and are never negative" {
+  with_server(() => {
+    _ = add_shearer(1, "Tama")
+    for marks in [3, 1] { expect set_marks(1, marks).status() == 204 }
+    expect set_marks(1, -1).status() == 400
+    expect is_refused(set_marks(2, 1), 404, "empty_stand")
+    expect todays_board().int_at("places.0.penalty_marks") == 1
   })
 }

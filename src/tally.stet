@@ -8,6 +8,7 @@ import server/store
 pub type Stand = Int where 1 <= it <= 100
 pub type Run = Int where 1 <= it <= 50
 pub type Count = Int where 0 <= it <= 100_000
+pub type Marks = Int where 0 <= it <= 100_000
 
 pub type Name = Text where is_name(it), "must be 1 to 100 printable characters"
 
@@ -18,7 +19,7 @@ fn is_name(text: Str) -> Bool {
 }
 
 // Only the latest count of each run is kept, and no total, so a tally can't drift from its counts.
-pub data Shearer { name: Name, counts: Map<Run, Count> = Map() }
+pub data Shearer { name: Name, counts: Map<Run, Count> = Map(), penalty_marks: Marks = 0 }
 
 pub fn Shearer.tally(self) -> Int {
   claim result == @counts.values().sum()
@@ -71,6 +72,7 @@ spec fn Day.differs_only_in_run(self, before: Day, stand: Stand, run: Run) -> Bo
       other == run or @count_of(stand, other) == before.count_of(stand, other)
     })
     and @shearers.get(stand)?.name == before.shearers.get(stand)?.name
+    and @shearers.get(stand)?.penalty_marks == before.shearers.get(stand)?.penalty_marks
 }
 
 // Enters a run's first count.
@@ -102,4 +104,14 @@ pub fn Day.recount(edit self, stand: Stand, run: Run, count: Count) {
   edit shearer = @shearers.get(stand) else fail Refusal.empty_stand
   if not shearer.counts.has(run) { fail Refusal.not_counted }
   shearer.counts[run] = count
+}
+
+// Sets a shearer's total of marks for the day, so a mark that was given in error can be taken back.
+pub fn Day.set_penalty_marks(edit self, stand: Stand, marks: Marks) {
+  claim succeeds == (old self).shearers.has(stand)
+  claim if succeeds { @shearers.get(stand)?.penalty_marks == marks }
+  claim every each: Stand { @tally_of(each) == (old self).tally_of(each) }
+
+  edit shearer = @shearers.get(stand) else fail Refusal.empty_stand
+  shearer.penalty_marks = marks
 }

@@ -157,3 +157,48 @@ test "penalty marks are set as a total, and are never negative" {
     expect todays_board().int_at("places.0.penalty_marks") == 1
   })
 }
+
+test "every screen gets the board at once, and again after each entry" {
+  with_server(() => {
+    screens = [reader().stream("{today}/live"), manager().stream("{today}/live")]
+    for screen in screens { expect summary(screen.next(1s)) == "" }
+
+    for step in 0..6 {
+      _ = match step {
+        0 => add_shearer(1, "Tama")
+        1 => add_shearer(2, "Bruce")
+        2 => count_out(1, 1, 50)
+        3 => count_out(2, 1, 49)
+        4 => recount(2, 1, 50)
+        else => set_marks(1, 1)
+      }
+
+      for screen in screens { expect screen.next(1s).body == todays_board().body }
+    }
+
+    expect summary(todays_board()) == "1 Bruce 50, 2 Tama 50"
+  })
+}
+
+test "a screen hears nothing of a refused entry or of another day" {
+  with_server(() => {
+    screen = reader().stream("{today}/live")
+    _ = screen.next(1s)
+    _ = count_out(1, 1, 50)
+    _ = manager().post("/days/2027-03-02/stands", `{"stand":1,"shearer":"Tama"}`)
+    expect screen.read_for(1m).is_empty()
+  })
+}
+
+test "a screen that reconnects after a crash gets what it missed" {
+  with_server(() => {
+    _ = add_shearer(1, "Tama")
+    screen = reader().stream("{today}/live")
+    expect summary(screen.next(1s)) == "1 Tama 0"
+    kill()
+    _ = screen.wait_for_close(1s)
+    start([])
+    _ = count_out(1, 1, 50)
+    expect summary(reader().stream("{today}/live").next(1s)) == "1 Tama 50"
+  })
+}

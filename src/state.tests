@@ -20,3 +20,16 @@ test "only a manager changes a day" {
   expect is_allowed(access.manager_role, State {}, state_with(day))
   expect not is_allowed(0, State {}, state_with(day))
 }
+
+test "a change to a day raises its revision" {
+  before = state_with(Day())
+  var day = Day()
+  day.add_shearer(1, "Tama")
+
+  var saved = copy before, unannounced = copy before
+  saved.save_day(date, day)
+  unannounced.days.put(date, SavedDay { day, revision: before.revision(date) })
+  expect is_allowed(access.manager_role, before, saved)
+  expect not is_allowed(access.manager_role, before, unannounced)
+  expect not is_allowed(access.manager_role, before, State {})
+}

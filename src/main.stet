@@ -8,12 +8,14 @@ import server/http
 import server/saved_state
 import ./access
 import ./entries
+import ./pay_sheet
 import ./screens
 import ./state { database }
 
 fn add_routes(edit router: http.Router<Text>) {
   entries.add_routes(edit router)
   screens.add_routes(edit router)
+  pay_sheet.add_routes(edit router)
   router.health("/healthz", () => true)
 }
 

@@ -1,4 +1,5 @@
 // These tests run the real server on a simulated network, disk and clock.
+import csv
 import json
 import server/scenarios { Reply, TestClient, anonymous, as_user, kill, start }
 import ./board { Board }
@@ -200,5 +201,49 @@ test "a screen that reconnects after a crash gets what it missed" {
     start([])
     _ = count_out(1, 1, 50)
     expect summary(reader().stream("{today}/live").next(1s)) == "1 Tama 50"
+  })
+}
+
+fn pay_sheet_rows() -> List<Text> {
+  reader().get("{today}/tallies.csv").body.trim_prefix("\u{feff}").lines().map(line => Text(line))
+}
+
+test "the contractor's sheet has the latest counts, and a blank for a run that wasn't counted" {
+  with_server(() => {
+    for (stand, name) in [(1, "Tāne"), (2, "Bruce"), (3, "Hine")] { _ = add_shearer(stand, name) }
+    for (stand, run, count) in [(1, 4, 40), (1, 1, 50), (2, 1, 45), (2, 2, 0), (2, 4, 44)] {
+      _ = count_out(stand, run, count)
+    }
+
+    _ = recount(2, 4, 46)
+    _ = set_marks(2, 3)
+    expect pay_sheet_rows() == [
+      "date,rank,stand,shearer,tally,penalty marks,run 1,run 2,run 4",
+      "2027-03-01,1,2,Bruce,91,3,45,0,46",
+      "2027-03-01,2,1,Tāne,90,0,50,,40",
+      "2027-03-01,3,3,Hine,0,0,,,",
+    ]
+
+    sheet = reader().get("{today}/tallies.csv")
+    expect sheet.header("content-type") == "text/csv; charset=utf-8"
+    expect sheet.header("content-disposition").contains("tallies-2027-03-01.csv")
+  })
+}
+
+data PayRow is csv.Csv { shearer: Text, tally: Int }
+
+test "a name can't shift the sheet's columns or run as a formula" {
+  with_server(() => {
+    _ = add_shearer(1, `Smith, "Gun" Jack`)
+    _ = add_shearer(2, "=1+1")
+    _ = count_out(1, 1, 50)
+    expect csv.decode<PayRow>(reader().get("{today}/tallies.csv").body, ',')
+      == [PayRow { shearer: `Smith, "Gun" Jack`, tally: 50 }, PayRow { shearer: "'=1+1", tally: 0 }]
+  })
+}
+
+test "a day with no shearers has no sheet" {
+  with_server(() => {
+    expect is_refused(reader().get("{today}/tallies.csv"), 404, "no_shearers")
   })
 }

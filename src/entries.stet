@@ -9,6 +9,8 @@ import ./tally { Count, Day, Marks, Name, Refusal, Run, Stand }
 
 pub fn add_routes(edit router: http.Router<Text>) {
   router.write("POST /days/:date/stands", add_shearer)
+  router.write("PUT /days/:date/stands/:stand/name", correct_name)
+  router.write("DELETE /days/:date/stands/:stand", remove_shearer)
   router.write("POST /days/:date/stands/:stand/runs/:run/count", count_out)
   router.write("POST /days/:date/stands/:stand/runs/:run/recount", recount)
   router.write("PUT /days/:date/stands/:stand/penalty-marks", set_penalty_marks)
@@ -23,6 +25,27 @@ fn add_shearer(
   new: NewShearer,
 ) -> Response {
   change_day(manager, request, date, day => day.add_shearer(new.stand, new.shearer))
+}
+
+data Named is Json { shearer: Name }
+
+fn correct_name(
+  manager: Staff<Text>,
+  request: Request,
+  date: time.Date,
+  stand: Stand,
+  named: Named,
+) -> Response {
+  change_day(manager, request, date, day => day.correct_name(stand, named.shearer))
+}
+
+fn remove_shearer(
+  manager: Staff<Text>,
+  request: Request,
+  date: time.Date,
+  stand: Stand,
+) -> Response {
+  change_day(manager, request, date, day => day.remove_shearer(stand))
 }
 
 data Counted is Json { count: Count }

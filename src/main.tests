@@ -247,3 +247,35 @@ test "a day with no shearers has no sheet" {
     expect is_refused(reader().get("{today}/tallies.csv"), 404, "no_shearers")
   })
 }
+
+test "a corrected name keeps its counts, and can't be another shearer's" {
+  with_server(() => {
+    for (stand, name) in [(1, "tama"), (2, "Bruce")] { _ = add_shearer(stand, name) }
+    _ = count_out(1, 1, 50)
+    expect manager().put("{today}/stands/1/name", `{"shearer":"Tama"}`).status() == 204
+    expect is_refused(
+      manager().put("{today}/stands/1/name", `{"shearer":"bruce"}`),
+      409,
+      "name_taken",
+    )
+    expect is_refused(
+      manager().put("{today}/stands/3/name", `{"shearer":"Hine"}`),
+      404,
+      "empty_stand",
+    )
+    expect summary(todays_board()) == "1 Tama 50, 2 Bruce 0"
+  })
+}
+
+test "a shearer can be taken off only while he has no sheep to his name" {
+  with_server(() => {
+    for (stand, name) in [(1, "Tama"), (2, "Bruce")] { _ = add_shearer(stand, name) }
+    _ = count_out(1, 1, 1)
+    expect is_refused(manager().delete("{today}/stands/1"), 409, "has_sheep")
+
+    _ = recount(1, 1, 0)
+    expect manager().delete("{today}/stands/1").status() == 204
+    expect summary(todays_board()) == "1 Bruce 0"
+    expect is_refused(manager().delete("{today}/stands/1"), 404, "empty_stand")
+  })
+}

@@ -39,6 +39,7 @@ pub table Refusal | status: u16 | message: error.Sentence {
   empty_stand     | 404         | "That stand has no shearer."
   already_counted | 409         | "That run has already been counted out. Enter a recount to change it."
   not_counted     | 409         | "That run hasn't been counted out."
+  has_sheep       | 409         | "That shearer has sheep to his name."
 }
 
 // Whether a shearer of this name is on any stand but the given one.
@@ -48,9 +49,36 @@ fn Day.is_elsewhere(self, name: Name, stand: Stand) -> Bool {
 }
 
 pub fn Day.add_shearer(edit self, stand: Stand, name: Name) {
+  claim if succeeds {
+    not (old self).shearers.has(stand) and @shearers.get(stand)?.name == name
+  }
+
+  claim every each: Stand { @tally_of(each) == (old self).tally_of(each) }
+
   if @shearers.has(stand) { fail Refusal.stand_taken }
   if @is_elsewhere(name, stand) { fail Refusal.name_taken }
   @shearers[stand] = Shearer { name }
+}
+
+// Corrects a mistyped name. The stand's counts and marks stay as they are.
+pub fn Day.correct_name(edit self, stand: Stand, name: Name) {
+  claim if succeeds { @shearers.get(stand)?.name == name }
+  claim every each: Stand { @tally_of(each) == (old self).tally_of(each) }
+
+  if not @shearers.has(stand) { fail Refusal.empty_stand }
+  if @is_elsewhere(name, stand) { fail Refusal.name_taken }
+  @shearers[stand].name = name
+}
+
+// Takes off a shearer who was entered by mistake, but never one who is owed pay.
+pub fn Day.remove_shearer(edit self, stand: Stand) {
+  claim succeeds == ((old self).shearers.has(stand) and (old self).tally_of(stand) == 0)
+  claim if succeeds { not @shearers.has(stand) }
+  claim every each: Stand { @tally_of(each) == (old self).tally_of(each) }
+
+  shearer = @shearers.get(stand) else fail Refusal.empty_stand
+  if shearer.tally() > 0 { fail Refusal.has_sheep }
+  _ = @shearers.swap_remove(stand)
 }
 
 // The latest count of a run, or none if it hasn't been counted out.

@@ -1,6 +1,9 @@
 // These tests run the real server on a simulated network, disk and clock.
 import csv
 import json
+import tasks
+import server/access_test { Customer }
+import server/request_search
 import server/scenarios { Reply, TestClient, anonymous, as_user, kill, start }
 import ./board { Board }
 
@@ -277,5 +280,93 @@ test "a shearer can be taken off only while he has no sheep to his name" {
     expect manager().delete("{today}/stands/1").status() == 204
     expect summary(todays_board()) == "1 Bruce 0"
     expect is_refused(manager().delete("{today}/stands/1"), 404, "empty_stand")
+  })
+}
+
+test "when two managers count out the same run, one count stands and the other is refused" {
+  with_server(() => {
+    _ = add_shearer(1, "Tama")
+    statuses = simulate(only: [], () => tasks.map_index(2, i => count_out(1, 1, 50 + i).status()))
+    expect statuses.sorted() == [204, 409]
+    expect statuses.find(204) == todays_board().int_at("places.0.tally") - 50
+  })
+}
+
+test "entries made at the same time are all kept, and a screen ends on the last board" {
+  with_server(() => {
+    for (stand, name) in [(1, "Tama"), (2, "Bruce")] { _ = add_shearer(stand, name) }
+    _ = count_out(1, 1, 50)
+    screen = reader().stream("{today}/live")
+    _ = simulate(
+      only: [],
+      () => tasks.all(
+        () => recount(1, 1, 45),
+        () => count_out(1, 2, 10),
+        () => count_out(2, 1, 55),
+        () => set_marks(1, 1),
+      ),
+    )
+
+    expect summary(todays_board()) == "1 Bruce 55, 2 Tama 55"
+    expect screen.read_for(2s).last()?.body == todays_board().body
+  })
+}
+
+// This runs many times, each with a different fault: a crash, a power loss, a full disk or a failed
+// sync, at each write and sync in turn.
+test "whatever fails, a confirmed count is kept and a retry doesn't add to it" {
+  with_server(() => {
+    _ = add_shearer(1, "Tama")
+    _ = count_out(1, 1, 50)
+    (recounted, counted) =
+      simulate(() => tasks.all(() => retried("1/recount", 52), () => retried("2/count", 10)))
+
+    runs = todays_board().json_at("places.0.runs")
+    if recounted.end is :status(204) { expect runs.contains(`{"run":1,"count":52}`) }
+    if counted.end is :status(204) { expect runs.contains(`{"run":2,"count":10}`) }
+
+    expect retried("1/recount", 52).status() == 204 and retried("2/count", 10).status() == 204
+    expect summary(todays_board()) == "1 Tama 62"
+  })
+}
+
+// Sends an entry for stand 1, under an idempotency key that's the same each time.
+fn retried(run_path: Str, count: Int) -> Reply {
+  manager()
+    .with_header("idempotency-key", run_path)
+    .post("{today}/stands/1/runs/{run_path}", "\{\"count\":{count}}")
+}
+
+// Everyone shares the one shed, so the library's "customers" are just its two roles.
+fn set_up_shed(name: Str) -> Customer {
+  stand = todays_board().int_at("places.size") + 1
+  _ = add_shearer(stand, name)
+  _ = count_out(stand, 1, 2)
+  _ = recount(stand, 1, 0)
+  _ = set_marks(stand, 1)
+  _ = manager()
+    .put("{today}/stands/{stand}/name", json.object().put("shearer", "{name} junior").finish())
+  _ = add_shearer(100, "a mistake")
+  _ = manager().delete("{today}/stands/100")
+  Customer { people: [manager(), reader()], refused: [(reader(), "POST PUT DELETE /*")] }
+}
+
+test "a reader can change nothing, and a stranger can see nothing" {
+  set_time_limit(5m)
+  access_test.run(with_server, set_up_shed, [:shared("/*")])
+}
+
+test "no sequence of requests breaks a rule or gets a 500" (seed: request_search.Seed) {
+  request_search.run(with_server, seed, set_up_shed)
+}
+
+test "every read needs a token" {
+  with_server(() => {
+    guesser = as_user("guesser").with_header("authorization", "Bearer [REDACTED]")
+    for client in [anonymous(), guesser] {
+      for path in ["board", "live", "tallies.csv"] {
+        expect client.get("{today}/{path}").status() == 401
+      }
+    }
   })
 }

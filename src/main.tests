@@ -370,3 +370,10 @@ test "every read needs a token" {
     }
   })
 }
+
+test "the server won't start if a screen's token is also a manager's" {
+  tokens = ["MANAGER_TOKENS=mere:{manager_token}", "READER_TOKENS=wall:{manager_token}"]
+  scenarios.run(main, autostart: false, settings: tokens, () => {
+    expect scenarios.start_command("").wait_for_exit(5s) == 2
+  })
+}

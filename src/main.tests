@@ -377,3 +377,83 @@ test "the server won't start if a screen's token is also a manager's" {
     expect scenarios.start_command("").wait_for_exit(5s) == 2
   })
 }
+
+// Small ranges, so that ties and repeated runs are common.
+type Few = Int where 1 <= it <= 3
+type Little = Int where 0 <= it <= 2
+type Entry = counted(Few, Few, Little) | recounted(Few, Few, Little) | marked(Few, Little)
+
+// A plain model, from SPEC.md's words: it keeps every entry, and looks back for the latest.
+fn latest_count(entries: [Entry], stand: Int, run: Int) -> Int? {
+  for entry in reverse entries {
+    if entry is :counted(at, of, count) | :recounted(at, of, count) and (at, of) == (stand, run) {
+      return count
+    }
+  }
+
+  none
+}
+
+fn latest_marks(entries: [Entry], stand: Int) -> Int {
+  for entry in reverse entries {
+    if entry is :marked(at, marks) and at == stand { return marks }
+  }
+
+  0
+}
+
+data SheetRow { rank: Int, stand: Int, tally: Int, marks: Int }
+SheetRow is csv.Csv { marks as "penalty marks" }
+
+fn expected_rows(entries: [Entry]) -> List<SheetRow> {
+  unranked = [1, 2, 3].map(stand => SheetRow {
+    rank: 0,
+    stand,
+    tally: [1, 2, 3].sum(run => latest_count(entries, stand, run) else 0),
+    marks: latest_marks(entries, stand),
+  })
+
+  unranked
+    .map(row => SheetRow { ..row, rank: 1 + unranked.count(other => beats(other, row)) })
+    .sorted_by(row => row.rank)
+}
+
+fn beats(a: SheetRow, b: SheetRow) -> Bool {
+  a.tally > b.tally
+    or (a.tally == b.tally and (a.marks < b.marks or (a.marks == b.marks and a.stand < b.stand)))
+}
+
+test "a screen and the sheet agree with a plain model after any entries" (entries: List<Entry>) {
+  set_time_limit(120s)
+  with_server(() => {
+    screen = reader().stream("{today}/live")
+    for stand in [2, 3, 1] { _ = add_shearer(stand, "shearer {stand}") }
+
+    var accepted = List<Entry>()
+    for entry in entries {
+      (reply, is_valid) = match entry {
+        :counted(stand, run, count) =>
+          (count_out(stand, run, count), latest_count(accepted, stand, run) is none)
+        :recounted(stand, run, count) =>
+          (recount(stand, run, count), latest_count(accepted, stand, run) is not none)
+        :marked(stand, marks) => (set_marks(stand, marks), true)
+      }
+
+      expect reply.status() == if is_valid { 204 } else { 409 }
+      if is_valid { accepted.push(entry) }
+    }
+
+    last_event = screen.read_for(2s).last()?.body else panic("the screen was sent nothing")
+    on_screen = json.decode<Board>(last_event).places.map(place => {
+      SheetRow {
+        rank: place.rank,
+        stand: place.stand,
+        tally: place.tally,
+        marks: place.penalty_marks,
+      }
+    })
+
+    expect on_screen == expected_rows(accepted)
+    expect csv.decode<SheetRow>(reader().get("{today}/tallies.csv").body, ',') == on_screen
+  })
+}

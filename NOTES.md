@@ -18,3 +18,19 @@
 5. A count that the manager was told is saved is never lost.
 6. The screens and the contractor's download show the same tallies as the board.
 7. Only a manager changes anything.
+
+## Other rules
+- Each date has its own board and its own shearers. The caller names the date, so the server's clock and
+  time zone don't matter, and a past day can still be corrected. No day is ever deleted.
+- A day with no shearers has an empty board, which a screen can wait on, but its download is a 404.
+- A name is 1 to 100 printable characters, and can be on only one stand in a day, ignoring case and spaces
+  at its ends. Two shearers of one name need telling apart, as in "Tama R".
+- Correcting a name gives that stand's counts to the new name, so it isn't the way to change shearers.
+- Runs may be entered in any order, or skipped. A count that was entered for the wrong run is recounted to 0.
+- A count that was replaced isn't kept.
+- Penalty marks only break ties, and take no sheep off a tally.
+- A screen may get one event for several entries that were made close together.
+- One name in the token lists may have 100 streams open, and the next gets 429.
+- The CSV has a column for each run in which anyone was counted, and a blank where a shearer wasn't. A name
+  that a spreadsheet would run as a formula gets a ' before it.
+- The server doesn't start without both lists of tokens, or if a token is in both.

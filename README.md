@@ -36,7 +36,7 @@ Each path begins with `/days/DATE`. Only a manager may use the first six, which 
 | `POST /stands/N/runs/R/recount` | `{"count": 53}` | Replaces the run's count |
 | `PUT /stands/N/penalty-marks` | `{"penalty_marks": 2}` | Sets his total of marks for the day |
 | `GET /board` | | The board, in ranking order |
-| `GET /live` | | Server-sent events named `board`, each the whole board: one at once, and another whenever it changes |
+| `GET /live` | | Server-sent events named `changed`: one at once, and another after each entry. A screen reads `/board` at each |
 | `GET /tallies.csv` | | The board as CSV, with a column for each run |
 
 Stands go from 1 to 100, runs from 1 to 50, and counts and marks from 0 to 100,000. A refusal looks like `{"error":"already_counted","message":"…"}`. A client that retries an entry should send the same `Idempotency-Key` header each time, so that a late retry can't undo a newer recount. `GET /healthz` needs no token.
@@ -51,4 +51,4 @@ Proved, of the code that changes a day and builds its board:
 
 Checked at run time: a count is never negative (whenever one is read from a request or from disk), and only a manager changes a day (at every save).
 
-Only tested: that the routes pass on the right stand, run and count; that one name isn't on two stands; that the board lists each count under the right run; that the stream and the CSV show the board; sign-in; and that confirmed entries survive races, crashes, power cuts and a full disk.
+Only tested: that the routes pass on the right stand, run and count; that one name isn't on two stands; that the board lists each count under the right run; that the screens are told of each entry; that the CSV shows the board; sign-in; and that confirmed entries survive races, crashes, power cuts and a full disk.

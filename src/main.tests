@@ -4,7 +4,7 @@ import json
 import tasks
 import server/access_test { Customer }
 import server/request_search
-import server/scenarios { Reply, TestClient, anonymous, as_user, kill, start }
+import server/scenarios { OpenStream, Reply, TestClient, anonymous, as_user, kill, start }
 import ./board { Board }
 
 with scenarios
@@ -162,12 +162,34 @@ test "penalty marks are set as a total, and are never negative" {
   })
 }
 
-test "every screen gets the board at once, and again after each entry" {
+// What a screen shows next: it waits for an event, and then reads the board.
+fn next_board(screen: OpenStream) -> Reply {
+  expect screen.next(500ms).header("event") == "changed"
+  todays_board()
+}
+
+// Acts as a screen until its stream goes quiet, and returns the last board that it read.
+fn last_board(screen: OpenStream) -> Reply {
+  var shown = next_board(screen)
+  while screen.next(2s).end is not :gave_up { shown = todays_board() }
+
+  shown
+}
+
+test "every screen is told to read the board at once, and again after each entry" {
   with_server(() => {
     screens = [reader().stream("{today}/live"), manager().stream("{today}/live")]
-    for screen in screens { expect summary(screen.next(1s)) == "" }
+    for screen in screens { expect summary(next_board(screen)) == "" }
 
-    for step in 0..6 {
+    boards = [
+      "1 Tama 0",
+      "1 Tama 0, 2 Bruce 0",
+      "1 Tama 50, 2 Bruce 0",
+      "1 Tama 50, 2 Bruce 49",
+      "1 Tama 50, 2 Bruce 50",
+      "1 Bruce 50, 2 Tama 50",
+    ]
+    for step, expected in boards {
       _ = match step {
         0 => add_shearer(1, "Tama")
         1 => add_shearer(2, "Bruce")
@@ -177,10 +199,8 @@ test "every screen gets the board at once, and again after each entry" {
         else => set_marks(1, 1)
       }
 
-      for screen in screens { expect screen.next(1s).body == todays_board().body }
+      for screen in screens { expect summary(next_board(screen)) == expected }
     }
-
-    expect summary(todays_board()) == "1 Bruce 50, 2 Tama 50"
   })
 }
 
@@ -198,12 +218,12 @@ test "a screen that reconnects after a crash gets what it missed" {
   with_server(() => {
     _ = add_shearer(1, "Tama")
     screen = reader().stream("{today}/live")
-    expect summary(screen.next(1s)) == "1 Tama 0"
+    expect summary(next_board(screen)) == "1 Tama 0"
     kill()
     _ = screen.wait_for_close(1s)
     start([])
     _ = count_out(1, 1, 50)
-    expect summary(reader().stream("{today}/live").next(1s)) == "1 Tama 50"
+    expect summary(next_board(reader().stream("{today}/live"))) == "1 Tama 50"
   })
 }
 
@@ -297,9 +317,10 @@ test "entries made at the same time are all kept, and a screen ends on the last 
     for (stand, name) in [(1, "Tama"), (2, "Bruce")] { _ = add_shearer(stand, name) }
     _ = count_out(1, 1, 50)
     screen = reader().stream("{today}/live")
-    _ = simulate(
+    (shown, _, _, _, _) = simulate(
       only: [],
       () => tasks.all(
+        () => last_board(screen),
         () => recount(1, 1, 45),
         () => count_out(1, 2, 10),
         () => count_out(2, 1, 55),
@@ -308,7 +329,7 @@ test "entries made at the same time are all kept, and a screen ends on the last 
     )
 
     expect summary(todays_board()) == "1 Bruce 55, 2 Tama 55"
-    expect screen.read_for(2s).last()?.body == todays_board().body
+    expect shown.body == todays_board().body
   })
 }
 
@@ -443,8 +464,7 @@ test "a screen and the sheet agree with a plain model after any entries" (entrie
       if is_valid { accepted.push(entry) }
     }
 
-    last_event = screen.read_for(2s).last()?.body else panic("the screen was sent nothing")
-    on_screen = json.decode<Board>(last_event).places.map(place => {
+    on_screen = json.decode<Board>(last_board(screen).body).places.map(place => {
       SheetRow {
         rank: place.rank,
         stand: place.stand,

@@ -31,7 +31,7 @@ fn send(delay: Duration, method: Str, path: Str, body: Str) -> Text {
   ).0
 }
 
-test "a screen is sent each board, and its stream ends cleanly at a shutdown" {
+test "a screen is told of each entry, and its stream ends cleanly at a shutdown" {
   (exit_code, screen, added, counted) = tasks.all(
     () => main.main(),
     () => send(1s, "GET", "live", ""),
@@ -41,7 +41,6 @@ test "a screen is sent each board, and its stream ends cleanly at a shutdown" {
 
   expect exit_code == 0
   expect added.starts_with("HTTP/1.1 204") and counted.starts_with("HTTP/1.1 204")
-  expect screen.contains("text/event-stream") and screen.count("event: board\n") == 3
-  expect screen.contains(`"tally":52`)
+  expect screen.contains("text/event-stream") and screen.count("event: changed\n") == 3
   expect screen.ends_with("\r\n0\r\n\r\n")  // the last chunk of a complete response
 }

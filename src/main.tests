@@ -1,6 +1,7 @@
 // These tests run the real server on a simulated network, disk and clock.
 import csv
 import json
+import random
 import tasks
 import server/access_test { Customer }
 import server/request_search
@@ -271,10 +272,11 @@ test "a day with no shearers has no sheet" {
   })
 }
 
-test "a corrected name keeps its counts, and can't be another shearer's" {
+test "a corrected name keeps its counts and marks, and can't be another shearer's" {
   with_server(() => {
     for (stand, name) in [(1, "tama"), (2, "Bruce")] { _ = add_shearer(stand, name) }
     _ = count_out(1, 1, 50)
+    _ = set_marks(1, 2)
     expect manager().put("{today}/stands/1/name", `{"shearer":"Tama"}`).status() == 204
     expect is_refused(
       manager().put("{today}/stands/1/name", `{"shearer":"bruce"}`),
@@ -287,6 +289,7 @@ test "a corrected name keeps its counts, and can't be another shearer's" {
       "empty_stand",
     )
     expect summary(todays_board()) == "1 Tama 50, 2 Bruce 0"
+    expect todays_board().int_at("places.0.penalty_marks") == 2
   })
 }
 
@@ -399,81 +402,270 @@ test "the server won't start if a screen's token is also a manager's" {
   })
 }
 
-// Small ranges, so that ties and repeated runs are common.
+// Small ranges, so that ties, repeated runs and clashing names are common.
 type Few = Int where 1 <= it <= 3
 type Little = Int where 0 <= it <= 2
-type Entry = counted(Few, Few, Little) | recounted(Few, Few, Little) | marked(Few, Little)
 
-// A plain model, from SPEC.md's words: it keeps every entry, and looks back for the latest.
-fn latest_count(entries: [Entry], stand: Int, run: Int) -> Int? {
-  for entry in reverse entries {
-    if entry is :counted(at, of, count) | :recounted(at, of, count) and (at, of) == (stand, run) {
-      return count
-    }
+table ShedDay | date: Str {
+  monday      | "2027-03-01"
+  tuesday     | "2027-03-02"
+}
+
+// Spellings with the same `person` are one name. The last has its macron as a separate character.
+table Spelling | text: Str     | person: Int {
+  tama         | "Tama"        | 1
+  loud_tama    | " TAMA "      | 1
+  bruce        | "Bruce"       | 2
+  hine         | "Hine"        | 3
+  jack         | `Jack, "Gun"` | 4
+  tane         | "Tāne"        | 5
+  split_tane   | "Ta\u{304}ne" | 5
+}
+
+type Action =
+  | added(Spelling)
+  | renamed(Spelling)
+  | taken_off
+  | counted(run: Few, count: Little)
+  | recounted(run: Few, count: Little)
+  | marked(Little)
+
+data Entry { day: ShedDay, stand: Few, action: Action }
+
+fn send(entry: Entry) -> Reply {
+  stands = "/days/{entry.day.date}/stands"
+  stand = "{stands}/{entry.stand}"
+  match entry.action {
+    :added(name) => manager()
+      .post(stands, json.object().put("stand", entry.stand).put("shearer", name.text).finish())
+    :renamed(name) =>
+      manager().put("{stand}/name", json.object().put("shearer", name.text).finish())
+    :taken_off => manager().delete(stand)
+    :counted(run, count) => manager().post("{stand}/runs/{run}/count", "\{\"count\":{count}}")
+    :recounted(run, count) => manager().post("{stand}/runs/{run}/recount", "\{\"count\":{count}}")
+    :marked(marks) => manager().put("{stand}/penalty-marks", "\{\"penalty_marks\":{marks}}")
+  }
+}
+
+// A plain model, from the words of SPEC.md and NOTES.md: it keeps every entry that was accepted,
+// and looks back for the latest.
+data Model { accepted: List<Entry> = [] }
+
+// What was entered for the shearer who is on this stand now, latest first.
+fn Model.history(self, day: ShedDay, stand: Int) -> List<Action> {
+  actions = @accepted
+    .filter(each => each.day == day and each.stand == stand)
+    .map(each => each.action)
+    .reversed()
+  copy actions[..actions.find(:taken_off) else actions.size]
+}
+
+fn Model.name(self, day: ShedDay, stand: Int) -> Spelling? {
+  for action in @history(day, stand) {
+    if action is :added(name) | :renamed(name) { return name }
   }
 
   none
 }
 
-fn latest_marks(entries: [Entry], stand: Int) -> Int {
-  for entry in reverse entries {
-    if entry is :marked(at, marks) and at == stand { return marks }
+fn Model.count(self, day: ShedDay, stand: Int, run: Int) -> Int? {
+  for action in @history(day, stand) {
+    if action is :counted(of, count) | :recounted(of, count) and of == run { return count }
+  }
+
+  none
+}
+
+fn Model.marks(self, day: ShedDay, stand: Int) -> Int {
+  for action in @history(day, stand) {
+    if action is :marked(marks) { return marks }
   }
 
   0
 }
 
-data SheetRow { rank: Int, stand: Int, tally: Int, marks: Int }
-SheetRow is csv.Csv { marks as "penalty marks" }
+fn Model.tally(self, day: ShedDay, stand: Int) -> Int {
+  [1, 2, 3].sum(run => @count(day, stand, run) else 0)
+}
 
-fn expected_rows(entries: [Entry]) -> List<SheetRow> {
-  unranked = [1, 2, 3].map(stand => SheetRow {
+// The status and the error code with which an entry should be refused.
+fn Model.refusal(self, entry: Entry) -> (Int, Text)? {
+  Entry { day, stand, action } = entry
+  is_taken = @name(day, stand) is not none
+  if action is :added(_) and is_taken { return (409, "stand_taken") }
+  if action is not :added(_) and not is_taken { return (404, "empty_stand") }
+
+  match action {
+    :added(name) | :renamed(name) => {
+      if [1, 2, 3].any(other => other != stand and @name(day, other)?.person == name.person) {
+        return (409, "name_taken")
+      }
+    }
+    :taken_off => if @tally(day, stand) > 0 { return (409, "has_sheep") }
+    :counted(run, _) => if @count(day, stand, run) is not none { return (409, "already_counted") }
+    :recounted(run, _) => if @count(day, stand, run) is none { return (409, "not_counted") }
+    :marked(_) => {}
+  }
+
+  none
+}
+
+// The board's JSON, in types that share nothing with the server's.
+data ModelRun { run: Int, count: Int }
+
+data ModelPlace {
+  rank: Int,
+  stand: Int,
+  shearer: Text,
+  tally: Int,
+  penalty_marks: Int,
+  runs: List<ModelRun>,
+}
+
+data ModelBoard is json.Json { date: Text, places: List<ModelPlace> }
+
+fn Model.board(self, day: ShedDay) -> ModelBoard {
+  unranked = [1, 2, 3].filter_map(stand => ModelPlace {
     rank: 0,
     stand,
-    tally: [1, 2, 3].sum(run => latest_count(entries, stand, run) else 0),
-    marks: latest_marks(entries, stand),
+    shearer: (try @name(day, stand)).text,
+    tally: @tally(day, stand),
+    penalty_marks: @marks(day, stand),
+    runs: [1, 2, 3].filter_map(run => ModelRun { run, count: try @count(day, stand, run) }),
   })
 
-  unranked
-    .map(row => SheetRow { ..row, rank: 1 + unranked.count(other => beats(other, row)) })
-    .sorted_by(row => row.rank)
+  places = unranked
+    .map(place => ModelPlace { ..place, rank: 1 + unranked.count(other => beats(other, place)) })
+    .sorted_by(place => place.rank)
+  ModelBoard { date: day.date, places }
 }
 
-fn beats(a: SheetRow, b: SheetRow) -> Bool {
-  a.tally > b.tally
-    or (a.tally == b.tally and (a.marks < b.marks or (a.marks == b.marks and a.stand < b.stand)))
+fn beats(a: ModelPlace, b: ModelPlace) -> Bool {
+  if a.tally != b.tally { return a.tally > b.tally }
+  if a.penalty_marks != b.penalty_marks { return a.penalty_marks < b.penalty_marks }
+  a.stand < b.stand
 }
 
-test "a screen and the sheet agree with a plain model after any entries" (entries: List<Entry>) {
-  set_time_limit(120s)
-  with_server(() => {
-    screen = reader().stream("{today}/live")
-    for stand in [2, 3, 1] { _ = add_shearer(stand, "shearer {stand}") }
+fn Model.sheet(self, day: ShedDay) -> List<List<Text>> {
+  runs = [1, 2, 3].filter(run => [1, 2, 3].any(stand => @count(day, stand, run) is not none))
+  var rows: List<List<Text>> = [["date", "rank", "stand", "shearer", "tally", "penalty marks"]]
+  for run in runs { rows[0].push("run {run}") }
 
-    var accepted = List<Entry>()
-    for entry in entries {
-      (reply, is_valid) = match entry {
-        :counted(stand, run, count) =>
-          (count_out(stand, run, count), latest_count(accepted, stand, run) is none)
-        :recounted(stand, run, count) =>
-          (recount(stand, run, count), latest_count(accepted, stand, run) is not none)
-        :marked(stand, marks) => (set_marks(stand, marks), true)
-      }
-
-      expect reply.status() == if is_valid { 204 } else { 409 }
-      if is_valid { accepted.push(entry) }
+  for place in @board(day).places {
+    var row: List<Text> = [
+      day.date,
+      "{place.rank}",
+      "{place.stand}",
+      place.shearer,
+      "{place.tally}",
+      "{place.penalty_marks}",
+    ]
+    for run in runs {
+      row.push(@count(day, place.stand, run).map(count => "{count}") else "")
     }
 
-    on_screen = json.decode<Board>(last_board(screen).body).places.map(place => {
-      SheetRow {
-        rank: place.rank,
-        stand: place.stand,
-        tally: place.tally,
-        marks: place.penalty_marks,
-      }
-    })
+    rows.push(row)
+  }
 
-    expect on_screen == expected_rows(accepted)
-    expect csv.decode<SheetRow>(reader().get("{today}/tallies.csv").body, ',') == on_screen
+  rows
+}
+
+fn expect_days_match(model: Model) {
+  for day in ShedDay.all {
+    expected = model.board(day)
+    expect json.decode_strict<ModelBoard>(reader().get("/days/{day.date}/board").body) == expected
+
+    sheet = reader().get("/days/{day.date}/tallies.csv")
+    if expected.places.is_empty() {
+      expect is_refused(sheet, 404, "no_shearers")
+    } else {
+      expect csv.rows(sheet.body, ',') == model.sheet(day)
+    }
+  }
+}
+
+// One screen for each day, which has had its first event.
+fn connect_screens() -> List<OpenStream> {
+  screens = ShedDay.all.map(day => reader().stream("/days/{day.date}/live"))
+  for screen in screens { expect screen.next(500ms).header("event") == "changed" }
+  screens
+}
+
+type Stop = shutdown | crash | power_cut
+
+// An entry, and how the server is stopped just after its reply, if it is.
+data Step { entry: Entry, stop: Stop? = none }
+
+// Takes the steps on the server and in the model, and compares all that's shown after each.
+fn compare_with_model(steps: [Step]) {
+  with_server(() => {
+    var model = Model {}, screens = connect_screens()
+    for step in steps {
+      reply = send(step.entry)
+      refusal = model.refusal(step.entry)
+      if refusal is some((status, code)) {
+        expect is_refused(reply, status, code)
+      } else {
+        expect reply.status() == 204
+        model.accepted.push(step.entry)
+      }
+
+      if step.stop is some(stop) {
+        match stop {
+          :shutdown => scenarios.send_sigterm()
+          :crash => kill()
+          :power_cut => scenarios.power_loss()
+        }
+
+        start([])
+        screens = connect_screens()
+      } else {
+        for day in ShedDay.all {
+          is_told = screens[Int(day)].next(500ms).end is not :gave_up
+          expect is_told == (refusal is none and day == step.entry.day)
+        }
+      }
+
+      expect_days_match(model)
+    }
   })
+}
+
+fn on_monday(stand: Few, action: Action) -> Step {
+  Step { entry: Entry { day: :monday, stand, action } }
+}
+
+// Monday starts with a shearer on each stand, and Tuesday with none.
+test "the screens and the sheets agree with a plain model after any entries and restarts" (
+  steps: List<Step>,
+) {
+  set_time_limit(5m)
+  opening = [on_monday(2, :added(:bruce)), on_monday(3, :added(:hine)), on_monday(1, :added(:tama))]
+  compare_with_model(opening + steps)
+}
+
+// Drawn lists are mostly short, and a shearer in one seldom has both counts and marks to lose.
+test "they agree with it over two long days" (seed: u64) {
+  set_time_limit(5m)
+  var rng = random.new(seed)
+  compare_with_model(List.filled_by(100, _ => drawn_step(edit rng)))
+}
+
+fn drawn_step(edit rng: random.Rng) -> Step {
+  name = Spelling.all[rng.below(Spelling.all.size)]
+  run = 1 + rng.below(3)
+  number = rng.below(3)
+  action: Action = match rng.below(10) {
+    0..=1 => :added(name)
+    2 => :renamed(name)
+    3 => :taken_off
+    4..=5 => :counted(run, number)
+    6..=7 => :recounted(run, number)
+    else => :marked(number)
+  }
+
+  Step {
+    entry: Entry { day: ShedDay.all[rng.below(2)], stand: 1 + rng.below(3), action },
+    stop: if rng.below(20) == 0 { Stop.all[rng.below(3)] } else { none },
+  }
 }

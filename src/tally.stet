@@ -44,16 +44,37 @@ pub table Refusal | status: u16 | message: error.Sentence {
 
 // Whether a shearer of this name is on any stand but the given one.
 fn Day.is_elsewhere(self, name: Name, stand: Stand) -> Bool {
+  claim result == not @is_free_for(name, stand)
+
   key = unicode.name_key(name)
   @shearers.any((other, shearer) => other != stand and unicode.name_key(shearer.name) == key)
 }
 
+spec fn Day.is_free_for(self, name: Name, stand: Stand) -> Bool {
+  every other, shearer in @shearers {
+    other == stand or unicode.name_key(shearer.name) != unicode.name_key(name)
+  }
+}
+
+// Every other stand has the same shearer, with the same counts and marks, or is still empty.
+spec fn Day.differs_only_at(self, before: Day, stand: Stand) -> Bool {
+  every other: Stand {
+    other == stand or identical(@shearers.get(other), before.shearers.get(other))
+  }
+}
+
 pub fn Day.add_shearer(edit self, stand: Stand, name: Name) {
+  claim succeeds == (not (old self).shearers.has(stand) and (old self).is_free_for(name, stand))
   claim if succeeds {
-    not (old self).shearers.has(stand) and @shearers.get(stand)?.name == name
+    @shearers.get(stand) is some(added)
+      and added.name == name
+      and added.counts.is_empty()
+      and added.penalty_marks == 0
   }
 
+  claim @differs_only_at(old self, stand)
   claim every each: Stand { @tally_of(each) == (old self).tally_of(each) }
+  claim if fails { identical(self, old self) }
 
   if @shearers.has(stand) { fail Refusal.stand_taken }
   if @is_elsewhere(name, stand) { fail Refusal.name_taken }
@@ -62,8 +83,15 @@ pub fn Day.add_shearer(edit self, stand: Stand, name: Name) {
 
 // Corrects a mistyped name. The stand's counts and marks stay as they are.
 pub fn Day.correct_name(edit self, stand: Stand, name: Name) {
-  claim if succeeds { @shearers.get(stand)?.name == name }
+  claim succeeds == ((old self).shearers.has(stand) and (old self).is_free_for(name, stand))
+  claim if succeeds {
+    (old self).shearers.get(stand) is some(was)
+      and identical(@shearers.get(stand), some(Shearer { ..was, name }))
+  }
+
+  claim @differs_only_at(old self, stand)
   claim every each: Stand { @tally_of(each) == (old self).tally_of(each) }
+  claim if fails { identical(self, old self) }
 
   if not @shearers.has(stand) { fail Refusal.empty_stand }
   if @is_elsewhere(name, stand) { fail Refusal.name_taken }
@@ -74,7 +102,9 @@ pub fn Day.correct_name(edit self, stand: Stand, name: Name) {
 pub fn Day.remove_shearer(edit self, stand: Stand) {
   claim succeeds == ((old self).shearers.has(stand) and (old self).tally_of(stand) == 0)
   claim if succeeds { not @shearers.has(stand) }
+  claim @differs_only_at(old self, stand)
   claim every each: Stand { @tally_of(each) == (old self).tally_of(each) }
+  claim if fails { identical(self, old self) }
 
   shearer = @shearers.get(stand) else fail Refusal.empty_stand
   if shearer.tally() > 0 { fail Refusal.has_sheep }
@@ -93,9 +123,7 @@ spec fn Day.tally_of(self, stand: Stand) -> Int {
 }
 
 spec fn Day.differs_only_in_run(self, before: Day, stand: Stand, run: Run) -> Bool {
-  (every other: Stand {
-    other == stand or identical(@shearers.get(other), before.shearers.get(other))
-  })
+  @differs_only_at(before, stand)
     and (every other: Run {
       other == run or @count_of(stand, other) == before.count_of(stand, other)
     })
@@ -137,8 +165,14 @@ pub fn Day.recount(edit self, stand: Stand, run: Run, count: Count) {
 // Sets a shearer's total of marks for the day, so a mark that was given in error can be taken back.
 pub fn Day.set_penalty_marks(edit self, stand: Stand, marks: Marks) {
   claim succeeds == (old self).shearers.has(stand)
-  claim if succeeds { @shearers.get(stand)?.penalty_marks == marks }
+  claim if succeeds {
+    (old self).shearers.get(stand) is some(was)
+      and identical(@shearers.get(stand), some(Shearer { ..was, penalty_marks: marks }))
+  }
+
+  claim @differs_only_at(old self, stand)
   claim every each: Stand { @tally_of(each) == (old self).tally_of(each) }
+  claim if fails { identical(self, old self) }
 
   edit shearer = @shearers.get(stand) else fail Refusal.empty_stand
   shearer.penalty_marks = marks

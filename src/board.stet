@@ -26,9 +26,21 @@ spec fn Place.shows(self, shearer: Shearer) -> Bool {
   @shearer == shearer.name
     and @penalty_marks == shearer.penalty_marks
     and @tally == shearer.counts.values().sum()
+    and @lists(shearer.counts)
+}
+
+// The runs shown are just the stored counts, each once and under its own run, in order of run.
+spec fn Place.lists(self, counts: Map<Run, Count>) -> Bool {
+  (every each in @runs { counts.get(each.run) == each.count })
+    and (every run, count in counts { @runs.has(RunCount { run, count }) })
+    and (every i in 0..@runs.size {
+      every j in i + 1..@runs.size { @runs[i].run < @runs[j].run }
+    })
 }
 
 pub fn Board.new(date: time.Date, day: Day) -> Board {
+  claim result.date == date
+
   // Every shearer has exactly one place, and every place is a shearer's.
   claim every stand, _ in day.shearers { result.places.count(place => place.stand == stand) == 1 }
   claim every place in result.places {

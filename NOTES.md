@@ -11,13 +11,15 @@
 
 ## Rules that must always hold
 1. A shearer's tally is the sum of the latest counts of his runs.
-2. A recount replaces the one count that was disputed, and never adds to it.
+2. A recount replaces the one count that was disputed, and never adds to it. No change replaces two counts.
 3. No count is negative.
 4. Every shearer is on the board exactly once: higher tally first, then fewer penalty marks, then lower
    stand number.
-5. A count that the manager was told is saved is never lost.
+5. A count that the manager was told is saved is never lost. Only a recount replaces it, and only counts
+   of 0 go when a shearer is taken off.
 6. The screens and the contractor's download show the same tallies as the board.
 7. Only a manager changes anything.
+8. An entry changes only what it names, and leaves every other date, stand and run as it was.
 
 ## Other rules
 - Each date has its own board and its own shearers. The caller names the date, so the server's clock and

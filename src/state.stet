@@ -3,7 +3,7 @@ import time
 import server/saved_state { Tx }
 import server/store
 import ./access
-import ./tally { Day }
+import ./tally { Count, Day, Run, Stand }
 
 // `revision` counts the day's entries, which is how a screen's stream knows that it's behind.
 data SavedDay { day: Day, revision: Int }
@@ -35,5 +35,62 @@ pub State is saved_state.Stored {
 
     kept_announced = tx.keeps_rule("a change to a day raises its revision", is_announced)
     proved require kept_announced
+
+    is_one_date = days.all_changes(before.days, (date, _, _) => {
+      days.all_changes(before.days, (other, _, _) => other == date)
+    })
+
+    kept_one_date = tx.keeps_rule("a change is to one date only", is_one_date)
+    proved require kept_one_date
+
+    are_counts_kept = days.all_changes(before.days, (_, earlier, later) => {
+      was = earlier else return true
+      later is some(now) and loses_no_count(was.day, now.day)
+    })
+
+    kept_counts = tx.keeps_rule("no count is lost", are_counts_kept)
+    proved require kept_counts
+
+    is_one_recount = days.all_changes(before.days, (_, earlier, later) => {
+      was = earlier else return true
+      now = later else return true
+      replaces_at_most_one_count(was.day, now.day)
+    })
+
+    kept_one_recount = tx.keeps_rule("a change replaces at most one count", is_one_recount)
+    proved require kept_one_recount
   }
+}
+
+// A run that was counted stays counted, unless its shearer is taken off and it had no sheep.
+fn loses_no_count(was: Day, now: Day) -> Bool {
+  every stand, shearer in was.shearers {
+    every run, count in shearer.counts {
+      if now.shearers.get(stand) is some(still) { still.counts.has(run) } else { count == 0 }
+    }
+  }
+}
+
+// This stops a route from wiping counts by overwriting them, which `loses_no_count` allows.
+fn replaces_at_most_one_count(was: Day, now: Day) -> Bool {
+  every stand, shearer in was.shearers {
+    every run, count in shearer.counts {
+      not has_other_count(now, stand, run, count) or replaces_only(was, now, stand, run)
+    }
+  }
+}
+
+fn replaces_only(was: Day, now: Day, disputed_stand: Stand, disputed_run: Run) -> Bool {
+  every stand, shearer in was.shearers {
+    every run, count in shearer.counts {
+      (stand == disputed_stand and run == disputed_run)
+        or not has_other_count(now, stand, run, count)
+    }
+  }
+}
+
+fn has_other_count(day: Day, stand: Stand, run: Run, count: Count) -> Bool {
+  day.shearers.get(stand) is some(shearer)
+    and shearer.counts.get(run) is some(latest)
+    and latest != count
 }

@@ -33,3 +33,65 @@ test "a change to a day raises its revision" {
   expect not is_allowed(access.manager_role, before, unannounced)
   expect not is_allowed(access.manager_role, before, State {})
 }
+
+const next_date = time.Date.of(2027, 3, 2) else panic("that's a date")
+
+// The name of the rule that refuses a manager's change, if one does.
+fn broken_rule(before: State, after: State) -> Text? {
+  var tx = saved_state.fake_tx("mere", Moment.epoch(), access.manager_role)
+  saved_state.run_rules(before, after, edit tx)
+  tx.broken_rule.map(name => "{name}")
+}
+
+test "a change is to one date only" {
+  before = state_with(Day())
+  var after = copy before
+  after.save_day(next_date, Day())
+  expect broken_rule(before, after) is none
+
+  after.save_day(date, Day())
+  expect broken_rule(before, after) == "a change is to one date only"
+}
+
+// Each count is a stand, a run and a number of sheep. A stand with no count has no shearer.
+fn day_with(counts: [(Stand, Run, Count)]) -> Day {
+  var day = Day()
+  for (stand, run, count) in counts {
+    if not day.shearers.has(stand) { day.add_shearer(stand, "shearer {stand}") }
+    day.count_out(stand, run, count)
+  }
+
+  day
+}
+
+fn rule_broken_by(was: Day, now: Day) -> Text? {
+  before = state_with(was)
+  var after = copy before
+  after.save_day(date, now)
+  broken_rule(before, after)
+}
+
+test "no count is lost" {
+  was = day_with([(1, 1, 50), (1, 2, 0), (2, 1, 1), (3, 1, 0)])
+  with_another_run = day_with([(1, 1, 50), (1, 2, 0), (1, 3, 9), (2, 1, 1), (3, 1, 0)])
+  without_idle_shearer = day_with([(1, 1, 50), (1, 2, 0), (2, 1, 1)])
+  for now in [with_another_run, without_idle_shearer] { expect rule_broken_by(was, now) is none }
+
+  without_run = day_with([(1, 1, 50), (2, 1, 1), (3, 1, 0)])
+  with_run_moved = day_with([(1, 3, 50), (1, 2, 0), (2, 1, 1), (3, 1, 0)])
+  without_shearer = day_with([(1, 1, 50), (1, 2, 0), (3, 1, 0)])
+  for now in [without_run, with_run_moved, without_shearer, Day()] {
+    expect rule_broken_by(was, now) == "no count is lost"
+  }
+}
+
+test "a change replaces at most one count" {
+  was = day_with([(1, 1, 50), (1, 2, 40), (2, 1, 30)])
+  expect rule_broken_by(was, day_with([(1, 1, 50), (1, 2, 0), (2, 1, 30)])) is none
+
+  runs_swapped = day_with([(1, 1, 40), (1, 2, 50), (2, 1, 30)])
+  stands_swapped = day_with([(1, 1, 30), (1, 2, 40), (2, 1, 50)])
+  for now in [runs_swapped, stands_swapped] {
+    expect rule_broken_by(was, now) == "a change replaces at most one count"
+  }
+}

@@ -20,13 +20,13 @@
 6. The screens and the contractor's download show the same tallies as the board.
 7. Only a manager changes anything.
 8. An entry changes only what it names, and leaves every other date, stand and run as it was.
+9. A name is on only one stand in a day, ignoring case, spaces at its ends and how an accent was typed.
 
 ## Other rules
 - Each date has its own board and its own shearers. The caller names the date, so the server's clock and
   time zone don't matter, and a past day can still be corrected. No day is ever deleted.
 - A day with no shearers has an empty board, which a screen can wait on, but its download is a 404.
-- A name is 1 to 100 printable characters, and can be on only one stand in a day, ignoring case and spaces
-  at its ends. Two shearers of one name need telling apart, as in "Tama R".
+- A name is 1 to 100 printable characters. Two shearers of one name need telling apart, as in "Tama R".
 - Correcting a name gives that stand's counts to the new name, so it isn't the way to change shearers.
 - Runs may be entered in any order, or skipped. A count that was entered for the wrong run is recounted to 0.
 - A count that was replaced isn't kept.

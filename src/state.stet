@@ -1,9 +1,10 @@
 // The stored data, and the rules that every change to it has to pass.
 import time
+import unicode
 import server/saved_state { Tx }
 import server/store
 import ./access
-import ./tally { Count, Day, Run, Stand }
+import ./tally { Count, Day, Name, Run, Stand }
 
 // `revision` counts the day's entries, which is how a screen's stream knows that it's behind.
 data SavedDay { day: Day, revision: Int }
@@ -59,6 +60,49 @@ pub State is saved_state.Stored {
 
     kept_one_recount = tx.keeps_rule("a change replaces at most one count", is_one_recount)
     proved require kept_one_recount
+
+    are_names_free = days.all_changes(before.days, (_, earlier, later) => {
+      now = later else return true
+      gives_only_free_names(earlier?.day else Day(), now.day)
+    })
+
+    kept_names = tx.keeps_rule("a name is on one stand only", are_names_free)
+    proved require kept_names
+
+    // That rule looks only at the names that a change gives. This covers every pair that's saved.
+    if not tx.skips_proof {
+      proved require if before.has_distinct_names() { after.has_distinct_names() }
+    }
+  }
+}
+
+spec fn State.has_distinct_names(self) -> Bool {
+  every date: time.Date {
+    if @days.row(date) is some(saved) {
+      every stand, shearer in saved.day.shearers {
+        every other_stand, other in saved.day.shearers {
+          other_stand == stand or are_different(other.name, shearer.name)
+        }
+      }
+    }
+  }
+}
+
+// `name_key` builds a text, so the prover doesn't take it for granted that it returns.
+spec fn are_different(a: Name, b: Name) -> Bool {
+  if unicode.name_key(a) returns key {
+    if unicode.name_key(b) returns other_key { key != other_key }
+  }
+}
+
+pub proof fn new_state_has_distinct_names() { claim State {}.has_distinct_names() }
+
+// Comparing every pair of names would slow each count, so this skips those that haven't changed.
+fn gives_only_free_names(was: Day, now: Day) -> Bool {
+  every stand, shearer in now.shearers {
+    was.shearers.get(stand)?.name == shearer.name or every other_stand, other in now.shearers {
+      other_stand == stand or unicode.name_key(other.name) != unicode.name_key(shearer.name)
+    }
   }
 }
 

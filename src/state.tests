@@ -95,3 +95,16 @@ test "a change replaces at most one count" {
     expect rule_broken_by(was, now) == "a change replaces at most one count"
   }
 }
+
+test "a name is on one stand only" {
+  was = tally.unchecked_day([(1, "Tama"), (2, "Bruce")])
+  expect rule_broken_by(was, tally.unchecked_day([(1, "TAMA"), (2, "Bruce"), (3, "Hine")])) is none
+
+  added = tally.unchecked_day([(1, "Tama"), (2, "Bruce"), (3, " tama")])
+  renamed = tally.unchecked_day([(1, "Tama"), (2, "Tama")])
+  for now in [added, renamed] {
+    expect rule_broken_by(was, now) == "a name is on one stand only"
+  }
+
+  expect broken_rule(State {}, state_with(renamed)) == "a name is on one stand only"
+}

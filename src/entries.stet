@@ -4,7 +4,7 @@ import json { Json }
 import time
 import server/http { Request, Response, Staff }
 import server/verbs { Verbs }
-import ./state { database }
+import ./state { State, database }
 import ./tally { Count, Day, Marks, Name, Refusal, Run, Stand }
 
 pub fn add_routes(edit router: http.Router<Text>) {
@@ -92,6 +92,11 @@ fn change_day(
   enter: pure fn(edit Day) fails Refusal,
 ) -> Response {
   database.write(request, manager, (state, _) => {
+    // An entry is made on its own date's day, and is confirmed only after that's been put back.
+    claim before State.day(_, on) { on == date }
+    claim before State.save_day(_, on, _) { on == date }
+    claim if succeeds { State.save_day called }
+
     var day = state.day(date)
     enter(edit day) catch refusal {
       fail error.new(refusal.status, refusal.message, code: "{refusal}")

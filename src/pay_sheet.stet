@@ -15,6 +15,9 @@ pub fn add_routes(edit router: http.Router<Text>) {
 
 fn download(_: SignedIn<Text>, request: Request, date: time.Date) -> Response {
   database.read(request, state => {
+    // The sheet is made from the board of the day that's saved under that date.
+    claim before sheet_of(given) { given == Board(date, state.day(date)) }
+
     shown = Board(date, state.day(date))
 
     // An empty sheet would make a mistyped date look like a day with nothing to pay.

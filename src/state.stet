@@ -15,11 +15,22 @@ pub State is store.Tables
 pub const database = saved_state.Database<State>.new()
 
 // A day on which nothing has been entered has no shearers.
-pub fn State.day(self, date: time.Date) -> Day { @days.get(date)?.day else Day() }
+pub fn State.day(self, date: time.Date) -> Day {
+  claim if @days.row(date) is some(saved) {
+    identical(result, saved.day)
+  } else {
+    result.shearers.is_empty()
+  }
+
+  @days.get(date)?.day else Day()
+}
 
 pub fn State.revision(self, date: time.Date) -> Int { @days.get(date)?.revision else 0 }
 
 pub fn State.save_day(edit self, date: time.Date, take day: Day) {
+  claim identical(@day(date), day) and @revision(date) > (old self).revision(date)
+  claim @days.differs_only_at(old @days, date)
+
   @days.put(date, SavedDay { day, revision: @revision(date) + 1 })
 }
 

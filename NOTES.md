@@ -8,6 +8,9 @@
   stand number, which keeps the two tallies apart.
 - **Is "a count disputed after a recount" a second dispute?** It's taken to be: a recount can itself be
   recounted. A dispute isn't recorded by itself, and the disputed count stands until its recount is entered.
+- **Should names that only look alike count as one?** They don't: "Tama  R" (two spaces) and "Tama R" can be
+  on two stands, and so can names that differ by an invisible character. A name may also be just a
+  zero-width space. Tallies are kept by stand, so no count is mixed up, but the pay sheet could mislead.
 
 ## Rules that must always hold
 1. A shearer's tally is the sum of the latest counts of his runs.
@@ -34,5 +37,6 @@
 - A screen may get one event for several entries that were made close together.
 - One name in the token lists may have 100 streams open, and the next gets 429.
 - The CSV has a column for each run in which anyone was counted, and a blank where a shearer wasn't. A name
-  that a spreadsheet would run as a formula gets a ' before it.
+  that a spreadsheet would run as a formula, or change as it would 007, gets a ' before it, and so does a
+  formula that follows a comma in a name.
 - The server doesn't start without both lists of tokens, or if a token is in both.

@@ -116,6 +116,18 @@ test "a recount replaces the count, and can itself be recounted" {
   })
 }
 
+test "a day is still there a year later, and can be corrected" {
+  with_server(() => {
+    _ = add_shearer(1, "Tama")
+    _ = count_out(1, 1, 50)
+    scenarios.wait(366 * 24h)
+    start([])
+    expect summary(todays_board()) == "1 Tama 50"
+    expect recount(1, 1, 51).status() == 204
+    expect summary(todays_board()) == "1 Tama 51"
+  })
+}
+
 test "a late retry of a recount doesn't undo the next one" {
   with_server(() => {
     _ = add_shearer(1, "Tama")
@@ -228,6 +240,18 @@ test "a screen that reconnects after a crash gets what it missed" {
   })
 }
 
+test "one name may have 100 streams open, which doesn't shut out another" {
+  with_server(() => {
+    screens = List.filled_by(100, _ => reader().stream("{today}/live"))
+    for screen in screens { expect screen.next(500ms).header("event") == "changed" }
+    expect reader().get("{today}/live").status() == 429
+    expect manager().stream("{today}/live").next(500ms).header("event") == "changed"
+
+    _ = add_shearer(1, "Tama")
+    for screen in screens { expect summary(next_board(screen)) == "1 Tama 0" }
+  })
+}
+
 fn pay_sheet_rows() -> List<Text> {
   reader().get("{today}/tallies.csv").body.trim_prefix("\u{feff}").lines().map(line => Text(line))
 }
@@ -263,6 +287,18 @@ test "a name can't shift the sheet's columns or run as a formula" {
     _ = count_out(1, 1, 50)
     expect csv.decode<PayRow>(reader().get("{today}/tallies.csv").body, ',')
       == [PayRow { shearer: `Smith, "Gun" Jack`, tally: 50 }, PayRow { shearer: "'=1+1", tally: 0 }]
+  })
+}
+
+test "the sheet's columns are in order of run, and a name isn't read as a number" {
+  with_server(() => {
+    _ = add_shearer(100, "007")
+    for run in [50, 10, 9] { _ = count_out(100, run, run * 2_000) }
+    expect csv.rows(reader().get("{today}/tallies.csv").body, ',').map(row => row[2..].join("|"))
+      == [
+        "stand|shearer|tally|penalty marks|run 9|run 10|run 50",
+        "100|'007|138000|0|18000|20000|100000",
+      ]
   })
 }
 
@@ -312,6 +348,45 @@ test "when two managers count out the same run, one count stands and the other i
     statuses = simulate(only: [], () => tasks.map_index(2, i => count_out(1, 1, 50 + i).status()))
     expect statuses.sorted() == [204, 409]
     expect statuses.find(204) == todays_board().int_at("places.0.tally") - 50
+  })
+}
+
+test "when two managers put one name on two stands, only one of them gets it" {
+  with_server(() => {
+    _ = add_shearer(1, "Bruce")
+    (added, renamed) = simulate(
+      only: [],
+      () => tasks.all(
+        () => add_shearer(2, "Tama"),
+        () => manager().put("{today}/stands/1/name", `{"shearer":"TAMA"}`),
+      ),
+    )
+
+    if added.status() == 204 {
+      expect is_refused(renamed, 409, "name_taken")
+      expect summary(todays_board()) == "1 Bruce 0, 2 Tama 0"
+    } else {
+      expect is_refused(added, 409, "name_taken") and renamed.status() == 204
+      expect summary(todays_board()) == "1 TAMA 0"
+    }
+  })
+}
+
+test "a shearer who is taken off while his pen is counted out loses no confirmed count" {
+  with_server(() => {
+    _ = add_shearer(1, "Tama")
+    (counted, removed) = simulate(
+      only: [],
+      () => tasks.all(() => count_out(1, 1, 50), () => manager().delete("{today}/stands/1")),
+    )
+
+    if counted.status() == 204 {
+      expect is_refused(removed, 409, "has_sheep")
+      expect summary(todays_board()) == "1 Tama 50"
+    } else {
+      expect is_refused(counted, 404, "empty_stand") and removed.status() == 204
+      expect summary(todays_board()) == ""
+    }
   })
 }
 
@@ -398,6 +473,13 @@ test "every read needs a token" {
 test "the server won't start if a screen's token is also a manager's" {
   tokens = ["MANAGER_TOKENS=mere:{manager_token}", "READER_TOKENS=wall:{manager_token}"]
   scenarios.run(main, autostart: false, settings: tokens, () => {
+    expect scenarios.start_command("").wait_for_exit(5s) == 2
+  })
+}
+
+test "the server won't start without both lists of tokens" {
+  only_list = each("MANAGER_TOKENS=mere:{manager_token}", "READER_TOKENS=wall:{reader_token}")
+  scenarios.run(main, autostart: false, settings: [only_list], () => {
     expect scenarios.start_command("").wait_for_exit(5s) == 2
   })
 }

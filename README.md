@@ -42,13 +42,32 @@ Each path begins with `/days/DATE`. Only a manager may use the first six, which 
 Stands go from 1 to 100, runs from 1 to 50, and counts and marks from 0 to 100,000. A refusal looks like `{"error":"already_counted","message":"…"}`. A client that retries an entry should send the same `Idempotency-Key` header each time, so that a late retry can't undo a newer recount. `GET /healthz` needs no token.
 
 ## What's proved, and what's tested
-Proved, of the code that changes a day and builds its board:
-- Each tally on the board is the sum of that shearer's stored counts, and of the runs shown beside it.
-- A count is accepted just when its stand has a shearer and its run has no count yet, and a recount just when the run has one. A recount replaces that count and adds nothing. Neither changes any other count, name or marks.
-- Adding, renaming, penalizing or taking off a shearer changes no stand's tally.
-- The board has each stand's shearer exactly once and nobody else, ranked from 1 by higher tally, then fewer penalty marks, then lower stand.
-- Every change to a day raises the revision number that the screens' streams watch.
+**Proved, of each kind of entry** (src/tally.stet):
+- A count is accepted just when its stand has a shearer and its run has no count yet, and a recount just when the run has one. A recount replaces that count and adds nothing.
+- A shearer is added just when his stand is empty and his name is on no other, and he starts with no counts or marks. A name is corrected just when its stand has a shearer and the name is on no other.
+- Marks are set just when the stand has a shearer, and he's taken off just when his tally is 0.
+- An entry changes only the count, name, marks or stand that it names, and one that's refused changes nothing.
 
-Checked at run time: a count is never negative (whenever one is read from a request or from disk), and only a manager changes a day (at every save).
+**Proved, of the board and the contractor's sheet** (src/board.stet, src/pay_sheet.stet):
+- The board has each stand's shearer exactly once and nobody else, with his stored name and marks, ranked from 1 by higher tally, then fewer penalty marks, then lower stand.
+- Beside him are just his stored counts, each once and under its own run, in order of run. His tally is their sum.
+- The sheet is made from the board of the date that was asked for. It has a row for each place, in order, and a column for each run in which anyone was counted. Each cell has the board's value for its heading, and a run's cell is blank only if he has no count for it.
 
-Only tested: that the routes pass on the right stand, run and count; that one name isn't on two stands; that the board lists each count under the right run; that the screens are told of each entry; that the CSV shows the board; sign-in; and that confirmed entries survive races, crashes, power cuts and a full disk.
+**Proved, of the saved data, for every route** including any that's added later (src/state.stet). These are also checked at every save:
+- A change is to one date only, never deletes it, and raises the revision number that its screens watch.
+- A run that was counted stays counted, unless its count is 0 and its shearer is taken off. No change replaces more than one count.
+- No change puts a name on two stands in a day.
+
+It's also proved that the function which saves today's six kinds of entry reads and saves only the date that it's given.
+
+**Where the proofs stop.** They're about calls that return, and they take the store's word that it keeps what it's given. The rules on saved data can't tell a recount from another route's overwriting one count, and say nothing of marks. Two names are the same if the Unicode library gives them the same key. The board's proof ends before it's written as JSON, and the sheet's at the cells that the CSV writer is given.
+
+**Checked at run time:** a count is never negative (whenever one is read from a request or from disk), and only a manager changes a day (at every save).
+
+**Only tested:**
+- That each route passes on the right date, stand, run and value, saves the day that it changed, and refuses with the right code.
+- Which spellings are one name, and which names are allowed.
+- The JSON and the CSV as they're sent, and that the screens are told of each entry.
+- Sign-in, and that confirmed entries survive races, crashes, power cuts and a full disk.
+
+The widest test makes drawn entries of all six kinds on two dates, with shutdowns, crashes and power cuts between them. After each, it compares the reply, the screens' events, both boards and both sheets with a plain model.

@@ -129,12 +129,14 @@ test "a day is still there a year later, and can be corrected" {
 }
 
 test "a late retry of a recount doesn't undo the next one" {
+  delay = each(0s, 25h, 72h)
   with_server(() => {
     _ = add_shearer(1, "Tama")
     _ = count_out(1, 1, 50)
     retrying = manager().with_header("idempotency-key", "first-recount")
     expect recount(1, 1, 51, retrying).status() == 204
     expect recount(1, 1, 52).status() == 204
+    scenarios.wait(delay)
     expect recount(1, 1, 51, retrying).status() == 204
     expect todays_board().int_at("places.0.tally") == 52
   })

@@ -516,18 +516,19 @@ type Action =
 
 data Entry { day: ShedDay, stand: Few, action: Action }
 
-fn send(entry: Entry) -> Reply {
+fn send(entry: Entry, client: TestClient = manager()) -> Reply {
   stands = "/days/{entry.day.date}/stands"
   stand = "{stands}/{entry.stand}"
   match entry.action {
-    :added(name) => manager()
-      .post(stands, json.object().put("stand", entry.stand).put("shearer", name.text).finish())
-    :renamed(name) =>
-      manager().put("{stand}/name", json.object().put("shearer", name.text).finish())
-    :taken_off => manager().delete(stand)
-    :counted(run, count) => manager().post("{stand}/runs/{run}/count", "\{\"count\":{count}}")
-    :recounted(run, count) => manager().post("{stand}/runs/{run}/recount", "\{\"count\":{count}}")
-    :marked(marks) => manager().put("{stand}/penalty-marks", "\{\"penalty_marks\":{marks}}")
+    :added(name) => client.post(
+      stands,
+      json.object().put("stand", entry.stand).put("shearer", name.text).finish(),
+    )
+    :renamed(name) => client.put("{stand}/name", json.object().put("shearer", name.text).finish())
+    :taken_off => client.delete(stand)
+    :counted(run, count) => client.post("{stand}/runs/{run}/count", "\{\"count\":{count}}")
+    :recounted(run, count) => client.post("{stand}/runs/{run}/recount", "\{\"count\":{count}}")
+    :marked(marks) => client.put("{stand}/penalty-marks", "\{\"penalty_marks\":{marks}}")
   }
 }
 
@@ -677,6 +678,16 @@ fn connect_screens() -> List<OpenStream> {
 
 type Stop = shutdown | crash | power_cut
 
+fn restart_after(stop: Stop) {
+  match stop {
+    :shutdown => scenarios.send_sigterm()
+    :crash => kill()
+    :power_cut => scenarios.power_loss()
+  }
+
+  start([])
+}
+
 // An entry, and how the server is stopped just after its reply, if it is.
 data Step { entry: Entry, stop: Stop? = none }
 
@@ -695,13 +706,7 @@ fn compare_with_model(steps: [Step]) {
       }
 
       if step.stop is some(stop) {
-        match stop {
-          :shutdown => scenarios.send_sigterm()
-          :crash => kill()
-          :power_cut => scenarios.power_loss()
-        }
-
-        start([])
+        restart_after(stop)
         screens = connect_screens()
       } else {
         for day in ShedDay.all {
@@ -752,4 +757,36 @@ fn drawn_step(edit rng: random.Rng) -> Step {
     entry: Entry { day: ShedDay.all[rng.below(2)], stand: 1 + rng.below(3), action },
     stop: if rng.below(20) == 0 { Stop.all[rng.below(3)] } else { none },
   }
+}
+
+type DaysLate = Int where 0 <= it <= 3_650
+
+test "retrying a saved entry of any kind changes nothing, however late" (
+  seed: u64,
+  days: DaysLate,
+  stop: Stop?,
+) {
+  set_time_limit(5m)
+  var rng = random.new(seed)
+  entries = List.filled_by(40, _ => drawn_step(edit rng).entry)
+  with_server(() => {
+    var model = Model {}, saved = List<(Entry, TestClient)>()
+    for i, entry in entries {
+      client = manager().with_header("idempotency-key", "entry-{i}")
+      is_saved = send(entry, client).status() == 204
+      expect is_saved == (model.refusal(entry) is none)
+      if is_saved {
+        model.accepted.push(entry)
+        saved.push((entry, client))
+      }
+    }
+
+    scenarios.wait(days * 24h, jumps: 10)
+    if stop is some(how) { restart_after(how) }
+
+    for (entry, client) in saved.reversed() {
+      expect send(entry, client).status() == 204
+      expect_days_match(model)
+    }
+  })
 }

@@ -24,6 +24,7 @@
 7. Only a manager changes anything.
 8. An entry changes only what it names, and leaves every other date, stand and run as it was.
 9. A name is on only one stand in a day, ignoring case, spaces at its ends and how an accent was typed.
+10. An entry that was saved under an idempotency key is never made again by a retry.
 
 ## Other rules
 - Each date has its own board and its own shearers. The caller names the date, so the server's clock and
@@ -33,6 +34,8 @@
 - Correcting a name gives that stand's counts to the new name, so it isn't the way to change shearers.
 - Runs may be entered in any order, or skipped. A count that was entered for the wrong run is recounted to 0.
 - A count that was replaced isn't kept.
+- Idempotency keys belong to a manager's name and never expire. Using one again for a different entry,
+  even on another date, gets 409 `key_reused`.
 - Penalty marks only break ties, and take no sheep off a tally.
 - A screen may get one event for several entries that were made close together.
 - One name in the token lists may have 100 streams open, and the next gets 429.

@@ -39,7 +39,9 @@ Each path begins with `/days/DATE`. Only a manager may use the first six, which 
 | `GET /live` | | Server-sent events named `changed`: one at once, and another after each entry. A screen reads `/board` at each |
 | `GET /tallies.csv` | | The board as CSV, with a column for each run |
 
-Stands go from 1 to 100, runs from 1 to 50, and counts and marks from 0 to 100,000. A refusal looks like `{"error":"already_counted","message":"…"}`. A client that retries an entry should send the same `Idempotency-Key` header each time, so that a late retry can't undo a newer recount. `GET /healthz` needs no token.
+Stands go from 1 to 100, runs from 1 to 50, and counts and marks from 0 to 100,000. A refusal looks like `{"error":"already_counted","message":"…"}`. `GET /healthz` needs no token.
+
+A client that retries should give each entry a new `Idempotency-Key` header, and send the same one on every try. Once the entry has been saved, a retry changes nothing, however late it comes. But if no earlier try was saved, the retry counts as a new entry, and replaces any newer recount of that run. So get an answer to one entry, or stop retrying it, before sending the next for that stand.
 
 ## What's proved, and what's tested
 **Proved, of each kind of entry** (src/tally.stet):
@@ -69,5 +71,6 @@ It's also proved that the function which saves today's six kinds of entry reads 
 - Which spellings are one name, and which names are allowed.
 - The JSON and the CSV as they're sent, and that the screens are told of each entry.
 - Sign-in, and that confirmed entries survive races, crashes, power cuts and a full disk.
+- That retrying a saved entry changes nothing.
 
 The widest test makes drawn entries of all six kinds on two dates, with shutdowns, crashes and power cuts between them. After each, it compares the reply, the screens' events, both boards and both sheets with a plain model.

@@ -30,9 +30,16 @@ fn main() {
     logged_params: ["date", "stand", "run"],
   }
 
+  // A past day can always be corrected, so even a very late retry could undo a newer entry. Keys
+  // are kept for good, and any cap on them would one day shut a manager out.
+  store_options = saved_state.Options {
+    idempotency_key_ttl: forever,
+    max_idempotency_keys_per_caller: system.no_limit,
+  }
+
   // Check the settings first, since opening the data may upgrade it, and that can't be undone.
   http_config.validate(host)
-  with saved_state.Store = database.open() {
+  with saved_state.Store = database.open(store_options) {
     cores.each(config.core_count(port), _ => {
       http.serve(
         host,

@@ -31,6 +31,10 @@ fn add_shearer(stand: Int, name: Str) -> Reply {
   manager().post("{today}/stands", json.object().put("stand", stand).put("shearer", name).finish())
 }
 
+fn correct_name(stand: Int, name: Str) -> Reply {
+  manager().put("{today}/stands/{stand}/name", json.object().put("shearer", name).finish())
+}
+
 fn is_refused(reply: Reply, status: Int, code: Str) -> Bool {
   reply.status() == status and reply.text_at("error") == code
 }
@@ -52,6 +56,17 @@ test "a shearer needs a real date, stand and name" {
     for name in ["", " ", "a\nb", "ā".repeat(101)] { expect add_shearer(1, name).status() == 400 }
     expect manager().post("/days/2027-02-30/stands", `{"stand":1,"shearer":"Tama"}`).status() == 404
     expect add_shearer(100, "ā".repeat(100)).status() == 204
+  })
+}
+
+test "a name that shows as nothing is refused" {
+  // a zero-width space, a byte-order mark, a soft hyphen, a Hangul filler and a blank Braille cell
+  blank = each("\u{200b}", "\u{feff}", " \u{ad} ", "\u{3164}", "\u{2800}")
+  with_server(() => {
+    expect is_refused(add_shearer(1, blank), 400, "bad_request")
+    _ = add_shearer(1, "Tama")
+    expect is_refused(correct_name(1, blank), 400, "bad_request")
+    expect summary(todays_board()) == "1 Tama 0"
   })
 }
 

@@ -4,6 +4,7 @@ import unicode
 import server/saved_state { Tx }
 import server/store
 import ./access
+import ./names
 import ./tally { Count, Day, Name, Run, Stand }
 
 // `revision` counts the day's entries, which is how a screen's stream knows that it's behind.
@@ -72,6 +73,14 @@ pub State is saved_state.Stored {
     kept_one_recount = tx.keeps_rule("a change replaces at most one count", is_one_recount)
     proved require kept_one_recount
 
+    are_names_shown = days.all_changes(before.days, (_, earlier, later) => {
+      now = later else return true
+      gives_no_blank_name(earlier?.day else Day(), now.day)
+    })
+
+    kept_names_shown = tx.keeps_rule("no blank name is given", are_names_shown)
+    proved require kept_names_shown
+
     are_names_free = days.all_changes(before.days, (_, earlier, later) => {
       now = later else return true
       gives_only_free_names(earlier?.day else Day(), now.day)
@@ -107,6 +116,13 @@ spec fn are_different(a: Name, b: Name) -> Bool {
 }
 
 pub proof fn new_state_has_distinct_names() { claim State {}.has_distinct_names() }
+
+// An older release may have saved a blank name, which mustn't stop that day's other entries.
+fn gives_no_blank_name(was: Day, now: Day) -> Bool {
+  every stand, shearer in now.shearers {
+    was.shearers.get(stand)?.name == shearer.name or not names.is_blank(shearer.name)
+  }
+}
 
 // Comparing every pair of names would slow each count, so this skips those that haven't changed.
 fn gives_only_free_names(was: Day, now: Day) -> Bool {

@@ -108,3 +108,15 @@ test "a name is on one stand only" {
 
   expect broken_rule(State {}, state_with(renamed)) == "a name is on one stand only"
 }
+
+test "no blank name is given, but one that's already saved can be counted and corrected" {
+  named = tally.unchecked_day([(1, "Tama")])
+  blank = tally.unchecked_day([(1, "\u{200b}")])
+  for was in [Day(), named] {
+    expect rule_broken_by(was, blank) == "no blank name is given"
+  }
+
+  var counted = copy blank
+  counted.count_out(1, 1, 50)
+  for now in [counted, named] { expect rule_broken_by(blank, now) is none }
+}

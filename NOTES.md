@@ -9,8 +9,7 @@
 - **Is "a count disputed after a recount" a second dispute?** It's taken to be: a recount can itself be
   recounted. A dispute isn't recorded by itself, and the disputed count stands until its recount is entered.
 - **Should names that only look alike count as one?** They don't: "Tama  R" (two spaces) and "Tama R" can be
-  on two stands, and so can names that differ by an invisible character. A name may also be just a
-  zero-width space. Tallies are kept by stand, so no count is mixed up, but the pay sheet could mislead.
+  on two stands, and so can names that differ by an invisible character. Tallies are kept by stand, so no count is mixed up, but the pay sheet could mislead.
 
 ## Rules that must always hold
 1. A shearer's tally is the sum of the latest counts of his runs.
@@ -30,7 +29,8 @@
 - Each date has its own board and its own shearers. The caller names the date, so the server's clock and
   time zone don't matter, and a past day can still be corrected. No day is ever deleted.
 - A day with no shearers has an empty board, which a screen can wait on, but its download is a 404.
-- A name is 1 to 100 printable characters. Two shearers of one name need telling apart, as in "Tama R".
+- A name is 1 to 100 printable characters, and they can't all be spaces or invisible. Two shearers of one
+  name need telling apart, as in "Tama R".
 - Correcting a name gives that stand's counts to the new name, so it isn't the way to change shearers.
 - Runs may be entered in any order, or skipped. A count that was entered for the wrong run is recounted to 0.
 - A count that was replaced isn't kept.

@@ -58,7 +58,7 @@ A client that retries should give each entry a new `Idempotency-Key` header, and
 **Proved, of the saved data, for every route** including any that's added later (src/state.stet). These are also checked at every save:
 - A change is to one date only, never deletes it, and raises the revision number that its screens watch.
 - A run that was counted stays counted, unless its count is 0 and its shearer is taken off. No change replaces more than one count.
-- No change puts a name on two stands in a day.
+- No change gives a shearer a blank name, or puts a name on two stands in a day.
 
 It's also proved that the function which saves today's six kinds of entry reads and saves only the date that it's given.
 

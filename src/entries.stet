@@ -5,7 +5,7 @@ import time
 import server/http { Request, Response, Staff }
 import server/verbs { Verbs }
 import ./state { State, database }
-import ./tally { Count, Day, Marks, Name, Refusal, Run, Stand }
+import ./tally { Count, Day, Marks, NewName, Refusal, Run, Stand }
 
 pub fn add_routes(edit router: http.Router<Text>) {
   router.write("POST /days/:date/stands", add_shearer)
@@ -16,7 +16,7 @@ pub fn add_routes(edit router: http.Router<Text>) {
   router.write("PUT /days/:date/stands/:stand/penalty-marks", set_penalty_marks)
 }
 
-data NewShearer is Json { stand: Stand, shearer: Name }
+data NewShearer is Json { stand: Stand, shearer: NewName }
 
 fn add_shearer(
   manager: Staff<Text>,
@@ -27,7 +27,7 @@ fn add_shearer(
   change_day(manager, request, date, day => day.add_shearer(new.stand, new.shearer))
 }
 
-data Named is Json { shearer: Name }
+data Named is Json { shearer: NewName }
 
 fn correct_name(
   manager: Staff<Text>,

@@ -3,6 +3,7 @@ import error
 import maps
 import unicode
 import server/store
+import ./names
 
 // These sizes are far beyond any real shed's, and bound what one day can store.
 pub type Stand = Int where 1 <= it <= 100
@@ -17,6 +18,9 @@ fn is_name(text: Str) -> Bool {
     and not unicode.trim(text).is_empty()
     and not text.chars.any(char => char.is_unsafe_to_print())
 }
+
+// What a manager may enter. `Name` is wider, so that what older releases saved can still be read.
+pub type NewName = Name where not names.is_blank(it), "can't be blank"
 
 // Only the latest count of each run is kept, and no total, so a tally can't drift from its counts.
 pub data Shearer { name: Name, counts: Map<Run, Count> = Map(), penalty_marks: Marks = 0 }
@@ -63,7 +67,7 @@ spec fn Day.differs_only_at(self, before: Day, stand: Stand) -> Bool {
   }
 }
 
-pub fn Day.add_shearer(edit self, stand: Stand, name: Name) {
+pub fn Day.add_shearer(edit self, stand: Stand, name: NewName) {
   claim succeeds == (not (old self).shearers.has(stand) and (old self).is_free_for(name, stand))
   claim if succeeds {
     @shearers.get(stand) is some(added)
@@ -82,7 +86,7 @@ pub fn Day.add_shearer(edit self, stand: Stand, name: Name) {
 }
 
 // Corrects a mistyped name. The stand's counts and marks stay as they are.
-pub fn Day.correct_name(edit self, stand: Stand, name: Name) {
+pub fn Day.correct_name(edit self, stand: Stand, name: NewName) {
   claim succeeds == ((old self).shearers.has(stand) and (old self).is_free_for(name, stand))
   claim if succeeds {
     (old self).shearers.get(stand) is some(was)

@@ -70,6 +70,17 @@ test "a name that shows as nothing is refused" {
   })
 }
 
+test "a name that differs only by spacing or an invisible character is the same name" {
+  twin = each("Tama  R", "Tama\u{a0}R", "Tama R\u{200b}", "\u{feff}Tama R", "Ta\u{ad}ma R")
+  with_server(() => {
+    for (stand, name) in [(1, "Tama R"), (2, "Bruce")] { _ = add_shearer(stand, name) }
+    expect is_refused(add_shearer(3, twin), 409, "name_taken")
+    expect is_refused(correct_name(2, twin), 409, "name_taken")
+    expect add_shearer(3, "Tamar").status() == 204
+    expect summary(todays_board()) == "1 Tama R 0, 2 Bruce 0, 3 Tamar 0"
+  })
+}
+
 test "only a manager adds a shearer" {
   with_server(() => {
     body = `{"stand":1,"shearer":"Tama"}`

@@ -522,14 +522,16 @@ table ShedDay | date: Str {
 }
 
 // Spellings with the same `person` are one name. The last has its macron as a separate character.
-table Spelling | text: Str     | person: Int {
-  tama         | "Tama"        | 1
-  loud_tama    | " TAMA "      | 1
-  bruce        | "Bruce"       | 2
-  hine         | "Hine"        | 3
-  jack         | `Jack, "Gun"` | 4
-  tane         | "Tāne"        | 5
-  split_tane   | "Ta\u{304}ne" | 5
+table Spelling | text: Str       | person: Int {
+  tama         | "Tama"          | 1
+  loud_tama    | " TAMA "        | 1
+  bruce        | "Bruce"         | 2
+  pasted_bruce | "Bru\u{200b}ce" | 2
+  hine         | "Hine"          | 3
+  spaced_jack  | `Jack,  "Gun"`  | 4
+  jack         | `Jack, "Gun"`   | 4
+  tane         | "Tāne"          | 5
+  split_tane   | "Ta\u{304}ne"   | 5
 }
 
 type Action =

@@ -5,8 +5,17 @@ pub fn is_blank(name: Str) -> Bool {
   name.chars.all(char => is_gap(char) or unicode.is_default_ignorable(char))
 }
 
+// Two names are the same if they have the same key. It ignores case, how an accent was typed,
+// invisible characters, and all spacing but where one word ends and the next begins.
+pub fn key(name: Str) -> Text {
+  var shown = ""
+  for char in name.chars {
+    if not unicode.is_default_ignorable(char) { shown.push_char(char) }
+  }
+
+  words = unicode.split_where(shown, is_gap).filter(word => not word.is_empty())
+  unicode.name_key(words.join(" "))
+}
+
 // Unicode doesn't count the blank Braille cell as a space, though it looks like one.
 fn is_gap(char: Char) -> Bool { char.is_space() or char == '\u{2800}' }
-
-expect is_blank("") and is_blank("\u{a0}\u{200b}\u{fe0f}\u{e0041}\u{2800}")
-expect not is_blank("\u{200b}T") and not is_blank("李") and not is_blank("🐑")

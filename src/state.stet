@@ -1,6 +1,5 @@
 // The stored data, and the rules that every change to it has to pass.
 import time
-import unicode
 import server/saved_state { Tx }
 import server/store
 import ./access
@@ -108,10 +107,10 @@ spec fn State.has_distinct_names(self) -> Bool {
   }
 }
 
-// `name_key` builds a text, so the prover doesn't take it for granted that it returns.
+// `names.key` builds a text, so the prover doesn't take it for granted that it returns.
 spec fn are_different(a: Name, b: Name) -> Bool {
-  if unicode.name_key(a) returns key {
-    if unicode.name_key(b) returns other_key { key != other_key }
+  if names.key(a) returns key {
+    if names.key(b) returns other_key { key != other_key }
   }
 }
 
@@ -128,7 +127,7 @@ fn gives_no_blank_name(was: Day, now: Day) -> Bool {
 fn gives_only_free_names(was: Day, now: Day) -> Bool {
   every stand, shearer in now.shearers {
     was.shearers.get(stand)?.name == shearer.name or every other_stand, other in now.shearers {
-      other_stand == stand or unicode.name_key(other.name) != unicode.name_key(shearer.name)
+      other_stand == stand or names.key(other.name) != names.key(shearer.name)
     }
   }
 }

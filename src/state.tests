@@ -102,7 +102,8 @@ test "a name is on one stand only" {
 
   added = tally.unchecked_day([(1, "Tama"), (2, "Bruce"), (3, " tama")])
   renamed = tally.unchecked_day([(1, "Tama"), (2, "Tama")])
-  for now in [added, renamed] {
+  pasted = tally.unchecked_day([(1, "Tama"), (2, "Tama\u{200b}")])
+  for now in [added, renamed, pasted] {
     expect rule_broken_by(was, now) == "a name is on one stand only"
   }
 
@@ -119,4 +120,12 @@ test "no blank name is given, but one that's already saved can be counted and co
   var counted = copy blank
   counted.count_out(1, 1, 50)
   for now in [counted, named] { expect rule_broken_by(blank, now) is none }
+}
+
+test "twin names that are already saved can be counted, and told apart" {
+  twins = tally.unchecked_day([(1, "Tama R"), (2, "Tama  R")])
+  var counted = copy twins, corrected = copy twins
+  counted.count_out(2, 1, 50)
+  corrected.correct_name(2, "Tama R junior")
+  for now in [counted, corrected] { expect rule_broken_by(twins, now) is none }
 }

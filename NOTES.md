@@ -8,8 +8,9 @@
   stand number, which keeps the two tallies apart.
 - **Is "a count disputed after a recount" a second dispute?** It's taken to be: a recount can itself be
   recounted. A dispute isn't recorded by itself, and the disputed count stands until its recount is entered.
-- **Should names that only look alike count as one?** They don't: "Tama  R" (two spaces) and "Tama R" can be
-  on two stands, and so can names that differ by an invisible character. Tallies are kept by stand, so no count is mixed up, but the pay sheet could mislead.
+- **Should different letters that look alike make one name?** They don't: "O'Neil" with a straight and with
+  a curly apostrophe can be on two stands, and so can "Tama" with a Latin and with a Cyrillic T. Tallies are
+  kept by stand, so no count is mixed up, but the pay sheet could mislead.
 
 ## Rules that must always hold
 1. A shearer's tally is the sum of the latest counts of his runs.
@@ -22,7 +23,8 @@
 6. The screens and the contractor's download show the same tallies as the board.
 7. Only a manager changes anything.
 8. An entry changes only what it names, and leaves every other date, stand and run as it was.
-9. A name is on only one stand in a day, ignoring case, spaces at its ends and how an accent was typed.
+9. A name is on only one stand in a day, ignoring case, how an accent was typed, invisible characters,
+   spaces at its ends, and the number and kind of spaces between its words.
 10. An entry that was saved under an idempotency key is never made again by a retry.
 
 ## Other rules
@@ -31,6 +33,7 @@
 - A day with no shearers has an empty board, which a screen can wait on, but its download is a 404.
 - A name is 1 to 100 printable characters, and they can't all be spaces or invisible. Two shearers of one
   name need telling apart, as in "Tama R".
+- A name is shown as it was typed. A blank or twin name that an older release saved stays until it's corrected.
 - Correcting a name gives that stand's counts to the new name, so it isn't the way to change shearers.
 - Runs may be entered in any order, or skipped. A count that was entered for the wrong run is recounted to 0.
 - A count that was replaced isn't kept.

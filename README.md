@@ -62,7 +62,7 @@ A client that retries should give each entry a new `Idempotency-Key` header, and
 
 It's also proved that the function which saves today's six kinds of entry reads and saves only the date that it's given.
 
-**Where the proofs stop.** They're about calls that return, and they take the store's word that it keeps what it's given. The rules on saved data can't tell a recount from another route's overwriting one count, and say nothing of marks. Two names are the same if the Unicode library gives them the same key. The board's proof ends before it's written as JSON, and the sheet's at the cells that the CSV writer is given.
+**Where the proofs stop.** They're about calls that return, and they take the store's word that it keeps what it's given. The rules on saved data can't tell a recount from another route's overwriting one count, and say nothing of marks. What makes a name blank, or the same as another, is defined in src/names.stet and only tested. The board's proof ends before it's written as JSON, and the sheet's at the cells that the CSV writer is given.
 
 **Checked at run time:** a count is never negative (whenever one is read from a request or from disk), and only a manager changes a day (at every save).
 

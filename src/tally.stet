@@ -50,14 +50,12 @@ pub table Refusal | status: u16 | message: error.Sentence {
 fn Day.is_elsewhere(self, name: Name, stand: Stand) -> Bool {
   claim result == not @is_free_for(name, stand)
 
-  key = unicode.name_key(name)
-  @shearers.any((other, shearer) => other != stand and unicode.name_key(shearer.name) == key)
+  key = names.key(name)
+  @shearers.any((other, shearer) => other != stand and names.key(shearer.name) == key)
 }
 
 spec fn Day.is_free_for(self, name: Name, stand: Stand) -> Bool {
-  every other, shearer in @shearers {
-    other == stand or unicode.name_key(shearer.name) != unicode.name_key(name)
-  }
+  every other, shearer in @shearers { other == stand or names.key(shearer.name) != names.key(name) }
 }
 
 // Every other stand has the same shearer, with the same counts and marks, or is still empty.

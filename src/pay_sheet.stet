@@ -17,6 +17,7 @@ fn download(_: SignedIn<Text>, request: Request, date: time.Date) -> Response {
   database.read(request, state => {
     // The sheet is made from the board of the day that's saved under that date.
     claim before sheet_of(given) { given == Board(date, state.day(date)) }
+    claim if succeeds { sheet_of called }
 
     shown = Board(date, state.day(date))
 

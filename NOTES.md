@@ -1,8 +1,17 @@
 # Notes
 
 ## Open questions
+- **Should a recount have to name the count that it replaces?** It doesn't, so the last to be saved wins. If
+  a recount to 51 is lost on the way or meets a full disk, and is retried after one to 52, the count ends at
+  51 with no warning. Naming the disputed count would get it refused, but every client would have to send it.
+- **Should a day be closed once it's paid, and should replaced counts and names be kept?** Neither is. A
+  recount or a new name that's sent to the wrong stand or date is accepted, even after the sheet has been
+  downloaded. The log says who changed which run or stand, but the old value is gone.
 - **Who may see the board?** SPEC.md doesn't say. Tallies decide pay, so every caller needs a token: a
   manager's to enter anything, and a reader's (a screen or the contractor) to look.
+- **Are the screens web browsers?** The server has no page, takes a token only in the Authorization header,
+  and allows no other site's page to call it. So a browser can't show the board or follow a link to the
+  sheet without a program or a proxy in between.
 - **Can a shearer change stands, or share one, during a day?** SPEC.md counts by stand and breaks ties by
   stand, so for now each has one stand for the whole day. Someone who takes over a stand needs a spare
   stand number, which keeps the two tallies apart.

@@ -62,12 +62,12 @@ A client that retries should give each entry a new `Idempotency-Key` header, and
 
 It's also proved that the function which saves today's six kinds of entry reads and saves only the date that it's given.
 
-**Where the proofs stop.** They're about calls that return, and they take the store's word that it keeps what it's given. The rules on saved data can't tell a recount from another route's overwriting one count, and say nothing of marks. What makes a name blank, or the same as another, is defined in src/names.stet and only tested. The board's proof ends before it's written as JSON, and the sheet's at the cells that the CSV writer is given.
+**Where the proofs stop.** They're about calls that return, and they take the store's word that it keeps what it's given. The rules on saved data can't tell a recount from another route's overwriting one count, and say nothing of marks or of a route's giving one shearer's counts to another by changing names. What makes a name blank, or the same as another, is defined in src/names.stet and only tested. The board's proof ends before it's written as JSON, and the sheet's at the cells that the CSV writer is given.
 
 **Checked at run time:** a count is never negative (whenever one is read from a request or from disk), and only a manager changes a day (at every save).
 
 **Only tested:**
-- That each route passes on the right date, stand, run and value, saves the day that it changed, and refuses with the right code.
+- That each route passes on the right date, stand, run and value, saves the day that it changed, sends the board or sheet that it made, and refuses with the right code.
 - Which spellings are one name, and which names are allowed.
 - The JSON and the CSV as they're sent, and that the screens are told of each entry.
 - Sign-in, and that confirmed entries survive races, crashes, power cuts and a full disk.

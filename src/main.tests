@@ -168,6 +168,48 @@ test "a late retry of a recount doesn't undo the next one" {
   })
 }
 
+fn recount_replacing(
+  stand: Int,
+  run: Int,
+  count: Int,
+  replaces: Int,
+  client: TestClient = manager(),
+) -> Reply {
+  body = json.object().put("count", count).put("replaces", replaces).finish()
+  client.post("{today}/stands/{stand}/runs/{run}/recount", body)
+}
+
+// Tama is on stand 1 with 50 in run 1, and Hine is on stand 2 with 51.
+fn count_tama_and_hine() {
+  for (stand, name, count) in [(1, "Tama", 50), (2, "Hine", 51)] {
+    expect add_shearer(stand, name).status() == 204 and count_out(stand, 1, count).status() == 204
+  }
+}
+
+test "a recount that comes late, or to the wrong stand, is refused and leaves the right count" {
+  with_server(() => {
+    count_tama_and_hine()
+    first = manager().with_header("idempotency-key", "first")
+    expect recount_replacing(1, 1, count: 52, replaces: 50, client: first).status() == 204
+    expect summary(todays_board()) == "1 Tama 52, 2 Hine 51"
+
+    screen = reader().stream("{today}/live")
+    _ = next_board(screen)
+    late = manager().with_header("idempotency-key", "late")
+    stale = recount_replacing(1, 1, count: 51, replaces: 50, client: late)
+    expect is_refused(stale, 409, "count_changed")
+    expect is_refused(recount_replacing(2, 1, count: 53, replaces: 52), 409, "count_changed")
+    expect screen.read_for(1m).is_empty()
+    expect summary(todays_board()) == "1 Tama 52, 2 Hine 51"
+    expect pay_sheet_rows()[1..] == ["2027-03-01,1,1,Tama,52,0,52", "2027-03-01,2,2,Hine,51,0,51"]
+
+    expect recount_replacing(1, 1, count: 53, replaces: 52).status() == 204
+    restart_after(:shutdown)
+    expect recount_replacing(1, 1, count: 52, replaces: 50, client: first).status() == 204
+    expect summary(todays_board()) == "1 Tama 53, 2 Hine 51"
+  })
+}
+
 fn set_marks(stand: Int, marks: Int) -> Reply {
   manager().put("{today}/stands/{stand}/penalty-marks", "\{\"penalty_marks\":{marks}}")
 }

@@ -61,15 +61,27 @@ fn count_out(
   change_day(manager, request, date, day => day.count_out(stand, run, counted.count))
 }
 
+data Recounted is Json { count: Count, replaces: Count? = none }
+
 fn recount(
   manager: Staff<Text>,
   request: Request,
   date: time.Date,
   stand: Stand,
   run: Run,
-  counted: Counted,
+  recounted: Recounted,
 ) -> Response {
-  change_day(manager, request, date, day => day.recount(stand, run, counted.count))
+  // A recount that names a count wipes out no other number, on any stand or run, as it's saved.
+  claim before State.save_day(state, on, day) {
+    if recounted.replaces is some(named) { day.replaces_no_count_but(named, state.day(on)) }
+  }
+
+  change_day(
+    manager,
+    request,
+    date,
+    day => day.recount(stand, run, recounted.count, recounted.replaces),
+  )
 }
 
 data Marked is Json { penalty_marks: Marks }

@@ -506,6 +506,42 @@ fn retried(run_path: Str, count: Int) -> Reply {
     .post("{today}/stands/1/runs/{run_path}", "\{\"count\":{count}}")
 }
 
+// Which of the numbers 50 to 54 a recount names.
+type Disputed = Int where 50 <= it <= 54
+
+// The run starts at 50, and recount i is to 51 + i, so no number comes twice. The saved recounts
+// then have to make one chain, in which each replaced the count that the one before it left.
+test "however recounts race, fail and are retried, each replaces only the count that it names" (
+  named: [Disputed; 4],
+) {
+  set_time_limit(5m)
+  with_server(() => {
+    count_tama_and_hine()
+    first_tries = simulate(() => tasks.map_index(4, i => retried_recount(51 + i, named[i])))
+
+    var saved = Map<Int, Int>()
+    for i, first_try in first_tries {
+      retry = retried_recount(51 + i, named[i])
+      if first_try.end is :status(204) or retry.status() == 204 {
+        expect retry.status() == 204 and not saved.has(named[i])
+        saved[named[i]] = 51 + i
+      } else {
+        expect is_refused(retry, 409, "count_changed")
+      }
+    }
+
+    expect saved.has(50) == named.has(50)
+    var latest = 50
+    while saved.swap_remove(latest) is some(next) { latest = next }
+    expect saved.is_empty()
+    expect summary(todays_board()).contains("Tama {latest}")
+  })
+}
+
+fn retried_recount(count: Int, replaces: Int) -> Reply {
+  recount_replacing(1, 1, count, replaces, manager().with_header("idempotency-key", "to-{count}"))
+}
+
 // Everyone shares the one shed, so the library's "customers" are just its two roles.
 fn set_up_shed(name: Str) -> Customer {
   stand = todays_board().int_at("places.size") + 1
@@ -581,7 +617,7 @@ type Action =
   | renamed(Spelling)
   | taken_off
   | counted(run: Few, count: Little)
-  | recounted(run: Few, count: Little)
+  | recounted(run: Few, count: Little, replaces: Little?)
   | marked(Little)
 
 data Entry { day: ShedDay, stand: Few, action: Action }
@@ -597,7 +633,10 @@ fn send(entry: Entry, client: TestClient = manager()) -> Reply {
     :renamed(name) => client.put("{stand}/name", json.object().put("shearer", name.text).finish())
     :taken_off => client.delete(stand)
     :counted(run, count) => client.post("{stand}/runs/{run}/count", "\{\"count\":{count}}")
-    :recounted(run, count) => client.post("{stand}/runs/{run}/recount", "\{\"count\":{count}}")
+    :recounted(run, count, replaces) => {
+      naming = replaces.map(disputed => ",\"replaces\":{disputed}") else ""
+      client.post("{stand}/runs/{run}/recount", "\{\"count\":{count}{naming}}")
+    }
     :marked(marks) => client.put("{stand}/penalty-marks", "\{\"penalty_marks\":{marks}}")
   }
 }
@@ -625,7 +664,7 @@ fn Model.name(self, day: ShedDay, stand: Int) -> Spelling? {
 
 fn Model.count(self, day: ShedDay, stand: Int, run: Int) -> Int? {
   for action in @history(day, stand) {
-    if action is :counted(of, count) | :recounted(of, count) and of == run { return count }
+    if action is :counted(of, count) | :recounted(of, count, _) and of == run { return count }
   }
 
   none
@@ -658,7 +697,10 @@ fn Model.refusal(self, entry: Entry) -> (Int, Text)? {
     }
     :taken_off => if @tally(day, stand) > 0 { return (409, "has_sheep") }
     :counted(run, _) => if @count(day, stand, run) is not none { return (409, "already_counted") }
-    :recounted(run, _) => if @count(day, stand, run) is none { return (409, "not_counted") }
+    :recounted(run, _, replaces) => {
+      latest = @count(day, stand, run) else return (409, "not_counted")
+      if replaces is some(named) and named != latest { return (409, "count_changed") }
+    }
     :marked(_) => {}
   }
 
@@ -814,12 +856,13 @@ fn drawn_step(edit rng: random.Rng) -> Step {
   name = Spelling.all[rng.below(Spelling.all.size)]
   run = 1 + rng.below(3)
   number = rng.below(3)
-  action: Action = match rng.below(10) {
+  action: Action = match rng.below(12) {
     0..=1 => :added(name)
     2 => :renamed(name)
     3 => :taken_off
     4..=5 => :counted(run, number)
-    6..=7 => :recounted(run, number)
+    6..=7 => :recounted(run, number, none)
+    8..=9 => :recounted(run, number, rng.below(3))
     else => :marked(number)
   }
 

@@ -43,6 +43,7 @@ pub table Refusal | status: u16 | message: error.Sentence {
   empty_stand     | 404         | "That stand has no shearer."
   already_counted | 409         | "That run has already been counted out. Enter a recount to change it."
   not_counted     | 409         | "That run hasn't been counted out."
+  count_changed   | 409         | "That run's latest count isn't the one that this recount replaces."
   has_sheep       | 409         | "That shearer has sheep to his name."
 }
 
@@ -133,6 +134,15 @@ spec fn Day.differs_only_in_run(self, before: Day, stand: Stand, run: Run) -> Bo
     and @shearers.get(stand)?.penalty_marks == before.shearers.get(stand)?.penalty_marks
 }
 
+// Every count that was there before still is, unless it was the given number.
+pub spec fn Day.replaces_no_count_but(self, named: Count, before: Day) -> Bool {
+  every stand: Stand {
+    every run: Run {
+      if before.count_of(stand, run) is some(was) { was == named or @count_of(stand, run) == was }
+    }
+  }
+}
+
 // Enters a run's first count.
 pub fn Day.count_out(edit self, stand: Stand, run: Run, count: Count) {
   claim succeeds == ((old self).shearers.has(stand) and (old self).count_of(stand, run) is none)
@@ -148,11 +158,22 @@ pub fn Day.count_out(edit self, stand: Stand, run: Run, count: Count) {
   shearer.counts[run] = count
 }
 
-// Replaces a run's disputed count, which may itself have been a recount.
-pub fn Day.recount(edit self, stand: Stand, run: Run, count: Count) {
-  claim succeeds == ((old self).count_of(stand, run) is not none)
-  claim if (old self).count_of(stand, run) is some(disputed) {
-    @count_of(stand, run) == count
+// Replaces a run's disputed count, which may itself have been a recount. If `replaces` is given, it
+// has to be that count.
+pub fn Day.recount(edit self, stand: Stand, run: Run, count: Count, replaces: Count?) {
+  claim if not (old self).shearers.has(stand) {
+    fails Refusal.empty_stand
+  } else if (old self).count_of(stand, run) is none {
+    fails Refusal.not_counted
+  } else if replaces is not none and replaces != (old self).count_of(stand, run) {
+    fails Refusal.count_changed
+  } else {
+    succeeds
+  }
+
+  claim if succeeds {
+    (old self).count_of(stand, run) is some(disputed)
+      and @count_of(stand, run) == count
       and @tally_of(stand) == (old self).tally_of(stand) - disputed + count
   }
 

@@ -1,9 +1,6 @@
 # Notes
 
 ## Open questions
-- **Should a recount have to name the count that it replaces?** It doesn't, so the last to be saved wins. If
-  a recount to 51 is lost on the way or meets a full disk, and is retried after one to 52, the count ends at
-  51 with no warning. Naming the disputed count would get it refused, but every client would have to send it.
 - **Should a day be closed once it's paid, and should replaced counts and names be kept?** Neither is. A
   recount or a new name that's sent to the wrong stand or date is accepted, even after the sheet has been
   downloaded. The log says who changed which run or stand, but the old value is gone.
@@ -35,6 +32,8 @@
 9. A name is on only one stand in a day, ignoring case, how an accent was typed, invisible characters,
    spaces at its ends, and the number and kind of spaces between its words.
 10. An entry that was saved under an idempotency key is never made again by a retry.
+11. A recount that names the count it replaces never replaces any other number, however entries race or
+    are retried.
 
 ## Other rules
 - Each date has its own board and its own shearers. The caller names the date, so the server's clock and
@@ -48,6 +47,7 @@
 - A count that was replaced isn't kept.
 - Idempotency keys belong to a manager's name and never expire. Using one again for a different entry,
   even on another date, gets 409 `key_reused`.
+- A recount that was refused uses up no key, so its retry is judged afresh, against the count at that time.
 - Penalty marks only break ties, and take no sheep off a tally.
 - A screen may get one event for several entries that were made close together.
 - One name in the token lists may have 100 streams open, and the next gets 429.

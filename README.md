@@ -15,7 +15,7 @@ It listens on `HOST` and `PORT` (127.0.0.1:8080), and saves its data in the fold
     reader='Authorization: Bearer example-reader-token'
     curl -H "$manager" $day/stands --json '{"stand": 1, "shearer": "Tama"}'
     curl -H "$manager" $day/stands/1/runs/1/count --json '{"count": 52}'
-    curl -H "$manager" $day/stands/1/runs/1/recount --json '{"count": 53}'
+    curl -H "$manager" $day/stands/1/runs/1/recount --json '{"count": 53, "replaces": 52}'
     curl -H "$reader" $day/board
     curl -H "$reader" $day/tallies.csv
     curl -H "$reader" -N $day/live
@@ -33,7 +33,7 @@ Each path begins with `/days/DATE`. Only a manager may use the first six, which 
 | `PUT /stands/N/name` | `{"shearer": "Tama"}` | Corrects his name |
 | `DELETE /stands/N` | | Takes him off, if his tally is 0 |
 | `POST /stands/N/runs/R/count` | `{"count": 52}` | Enters a run's first count |
-| `POST /stands/N/runs/R/recount` | `{"count": 53}` | Replaces the run's count |
+| `POST /stands/N/runs/R/recount` | `{"count": 53, "replaces": 52}` | Replaces the run's count, if that's still 52 |
 | `PUT /stands/N/penalty-marks` | `{"penalty_marks": 2}` | Sets his total of marks for the day |
 | `GET /board` | | The board, in ranking order |
 | `GET /live` | | Server-sent events named `changed`: one at once, and another after each entry. A screen reads `/board` at each |
@@ -41,11 +41,16 @@ Each path begins with `/days/DATE`. Only a manager may use the first six, which 
 
 Stands go from 1 to 100, runs from 1 to 50, and counts and marks from 0 to 100,000. A refusal looks like `{"error":"already_counted","message":"…"}`. `GET /healthz` needs no token.
 
-A client that retries should give each entry a new `Idempotency-Key` header, and send the same one on every try. Once the entry has been saved, a retry changes nothing, however late it comes. But if no earlier try was saved, the retry counts as a new entry, and replaces any newer recount of that run. So get an answer to one entry, or stop retrying it, before sending the next for that stand.
+A recount should name the disputed count in `replaces`, a whole number from 0 to 100,000, which may equal `count`. It's saved only if that's the run's latest count at that moment. Otherwise it gets 409 `count_changed` and changes nothing, though `empty_stand` and `not_counted` come first. Any other value but null gets 400, and a first count doesn't take `replaces`. The check has two limits:
+- A recount that leaves `replaces` out, or gives null, replaces whatever count is there.
+- Only the numbers are compared. A run that has gone from 50 to 52 and back to 50 matches 50, and so does the wrong stand, run or date if its count is 50 too.
+
+A client that retries should give each entry a new `Idempotency-Key` header, and send the same one on every try. Once the entry has been saved, a retry gets 204 and changes nothing, however late it comes, even if the count that it named is gone. But if no earlier try was saved, the retry counts as a new entry, and can replace a newer name, total of marks or, without `replaces`, count. So get an answer to one such entry before sending the next for that stand.
 
 ## What's proved, and what's tested
 **Proved, of each kind of entry** (src/tally.stet):
-- A count is accepted just when its stand has a shearer and its run has no count yet, and a recount just when the run has one. A recount replaces that count and adds nothing.
+- A count is accepted just when its stand has a shearer and its run has no count yet, and a recount just when the run has one and the recount names that count or none. A recount replaces that count and adds nothing.
+- When a recount names a count, its route saves no change to any count of another number, on any stand or run. That's judged against the day as it is at the moment of saving (src/entries.stet).
 - A shearer is added just when his stand is empty and his name is on no other, and he starts with no counts or marks. A name is corrected just when its stand has a shearer and the name is on no other.
 - Marks are set just when the stand has a shearer, and he's taken off just when his tally is 0.
 - An entry changes only the count, name, marks or stand that it names, and one that's refused changes nothing.
@@ -72,5 +77,6 @@ It's also proved that the function which saves today's six kinds of entry reads 
 - The JSON and the CSV as they're sent, and that the screens are told of each entry.
 - Sign-in, and that confirmed entries survive races, crashes, power cuts and a full disk.
 - That retrying a saved entry changes nothing.
+- How `replaces` is read from a request, and which values get 400.
 
 The widest test makes drawn entries of all six kinds on two dates, with shutdowns, crashes and power cuts between them. After each, it compares the reply, the screens' events, both boards and both sheets with a plain model.

@@ -210,6 +210,55 @@ test "a recount that comes late, or to the wrong stand, is refused and leaves th
   })
 }
 
+fn send_recount(body: Str) -> Reply { manager().post("{today}/stands/1/runs/1/recount", body) }
+
+test "only a recount of a counted run can name a count, which has to be a real one" {
+  with_server(() => {
+    count_tama_and_hine()
+    _ = recount(1, 1, 53)
+    before = todays_board().body
+    expect is_refused(recount_replacing(1, 2, count: 54, replaces: 53), 409, "not_counted")
+    expect is_refused(recount_replacing(3, 1, count: 54, replaces: 53), 404, "empty_stand")
+    first_count = manager().post("{today}/stands/1/runs/2/count", `{"count":54,"replaces":53}`)
+    expect first_count.status() == 400
+
+    for replaces in ["-1", "100001", `"53"`, `""`, "53.5", "true", "[53]", "\{}"] {
+      expect send_recount("\{\"count\":54,\"replaces\":{replaces}}").status() == 400
+    }
+
+    for replaces in [0, 100_000] {
+      expect is_refused(recount_replacing(1, 1, 54, replaces), 409, "count_changed")
+    }
+
+    expect todays_board().body == before
+  })
+}
+
+test "a recount needn't name a count, and may name the one that it confirms" {
+  unnamed = each(`{"count":49}`, `{"count":49,"replaces":null}`)
+  with_server(() => {
+    count_tama_and_hine()
+    _ = recount(1, 1, 53)
+    expect send_recount(unnamed).status() == 204
+    expect summary(todays_board()) == "1 Hine 51, 2 Tama 49"
+
+    before = todays_board().body
+    expect recount_replacing(1, 1, count: 49, replaces: 49).status() == 204
+    expect todays_board().body == before
+  })
+}
+
+test "a run that has come back to its first count matches that count" {
+  with_server(() => {
+    count_tama_and_hine()
+    for (count, replaces) in [(52, 50), (50, 52), (49, 50)] {
+      expect recount_replacing(1, 1, count, replaces).status() == 204
+    }
+
+    expect summary(todays_board()) == "1 Hine 51, 2 Tama 49"
+  })
+}
+
 fn set_marks(stand: Int, marks: Int) -> Reply {
   manager().put("{today}/stands/{stand}/penalty-marks", "\{\"penalty_marks\":{marks}}")
 }
@@ -421,6 +470,21 @@ test "when two managers count out the same run, one count stands and the other i
   })
 }
 
+test "when sixteen recounts of one count are sent at once, just one is saved" {
+  with_server(() => {
+    count_tama_and_hine()
+    _ = recount(1, 1, 49)
+    replies = simulate(
+      only: [],
+      () => tasks.map_index(16, i => recount_replacing(1, 1, count: 60 + i, replaces: 49)),
+    )
+
+    saved = replies.find_where(reply => reply.status() == 204) else panic("none was saved")
+    expect replies.count(reply => is_refused(reply, 409, "count_changed")) == 15
+    expect summary(todays_board()) == "1 Tama {60 + saved}, 2 Hine 51"
+  })
+}
+
 test "when two managers put one name on two stands, only one of them gets it" {
   with_server(() => {
     _ = add_shearer(1, "Bruce")
@@ -516,7 +580,8 @@ test "however recounts race, fail and are retried, each replaces only the count 
 ) {
   set_time_limit(5m)
   with_server(() => {
-    count_tama_and_hine()
+    _ = add_shearer(1, "Tama")
+    _ = count_out(1, 1, 50)
     first_tries = simulate(() => tasks.map_index(4, i => retried_recount(51 + i, named[i])))
 
     var saved = Map<Int, Int>()
@@ -534,7 +599,7 @@ test "however recounts race, fail and are retried, each replaces only the count 
     var latest = 50
     while saved.swap_remove(latest) is some(next) { latest = next }
     expect saved.is_empty()
-    expect summary(todays_board()).contains("Tama {latest}")
+    expect todays_board().int_at("places.0.tally") == latest
   })
 }
 

@@ -181,7 +181,8 @@ pub fn Day.recount(edit self, stand: Stand, run: Run, count: Count, replaces: Co
   claim if fails { identical(self, old self) }
 
   edit shearer = @shearers.get(stand) else fail Refusal.empty_stand
-  if not shearer.counts.has(run) { fail Refusal.not_counted }
+  latest = shearer.counts.get(run) else fail Refusal.not_counted
+  if replaces is some(disputed) and disputed != latest { fail Refusal.count_changed }
   shearer.counts[run] = count
 }
 

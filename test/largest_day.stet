@@ -52,7 +52,7 @@ fn main() {
   }
 
   // All are tied, until a recount takes stand 1 from first to last.
-  enter(api, "/days/{day}/stands/1/runs/1/recount", `{"count":0}`)
+  enter(api, "/days/{day}/stands/1/runs/1/recount", "\{\"count\":0,\"replaces\":{largest_count}}")
   var expected =
     List.filled_by(stands - 1, i => Place { stand: i + 2, tally: runs * largest_count })
   expected.push(Place { stand: 1, tally: (runs - 1) * largest_count })

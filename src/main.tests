@@ -81,6 +81,20 @@ test "a name that differs only by spacing or an invisible character is the same 
   })
 }
 
+test "a name that differs only by its apostrophe is the same name, and is shown as typed" {
+  with_server(() => {
+    expect add_shearer(3, "O'Neil").status() == 204
+    for twin in ["o’neil", "o‘neil", "o\u{2bb}neil", "o\u{2bc}neil"] {
+      expect is_refused(add_shearer(4, twin), 409, "name_taken")
+    }
+
+    expect add_shearer(4, "ONeil").status() == 204
+    expect is_refused(correct_name(4, "O\u{2bc}Neil"), 409, "name_taken")
+    expect correct_name(3, "O’Neil").status() == 204
+    expect summary(todays_board()) == "1 O’Neil 0, 2 ONeil 0"
+  })
+}
+
 test "only a manager adds a shearer" {
   with_server(() => {
     body = `{"stand":1,"shearer":"Tama"}`

@@ -678,7 +678,8 @@ table ShedDay | date: Str {
   tuesday     | "2027-03-02"
 }
 
-// Spellings with the same `person` are one name. The last has its macron as a separate character.
+// Spellings with the same `person` are one name. `split_tane` has its macron as a separate
+// character.
 table Spelling | text: Str       | person: Int {
   tama         | "Tama"          | 1
   loud_tama    | " TAMA "        | 1
@@ -689,6 +690,10 @@ table Spelling | text: Str       | person: Int {
   jack         | `Jack, "Gun"`   | 4
   tane         | "Tāne"          | 5
   split_tane   | "Ta\u{304}ne"   | 5
+  oneil        | "O'Neil"        | 6
+  phoned_oneil | "o’neil"        | 6
+  okina_oneil  | "O\u{2bb}Neil"  | 6
+  bare_oneil   | "ONeil"         | 7
 }
 
 type Action =

@@ -35,3 +35,35 @@ test "invisible characters and spacing never make a different name" (
   expect key("{first} {last}".char_list().map(char => "{unseen.text}{char}").join("")) == plain
   expect key("{first} {last}x") != plain
 }
+
+table Apostrophe | text: Str {
+  straight       | "\u{27}"
+  left_quote     | "\u{2018}"
+  right_quote    | "\u{2019}"
+  okina          | "\u{2bb}"
+  modifier       | "\u{2bc}"
+}
+
+// Each piece is some text, and the apostrophe that follows it in each of two spellings.
+test "the choice of apostrophes never makes a different name, but leaving them out does" (
+  pieces: List<(Text, Apostrophe, Apostrophe)>,
+  last: Text,
+) {
+  one = pieces.map(((text, apostrophe, _)) => "{text}{apostrophe.text}").join("") + last
+  other = pieces.map(((text, _, apostrophe)) => "{text}{apostrophe.text}").join("") + last
+  without = pieces.map(((text, _, _)) => text).join("") + last
+  expect key(one) == key(other)
+  expect (key(one) == key(without)) == pieces.is_empty()
+}
+
+test "just those five characters count as an apostrophe" {
+  straight = key("O'Neil")
+  chars = List.filled_by(0x1_0000, code => Char.of(u32(code))).filter_map(char => char)
+  matching = chars.filter(char => key("O{char}Neil") == straight).map(char => "{char}")
+  expect matching == Apostrophe.all.map(each => Text(each.text)).sorted()
+}
+
+// Ignoring case turns the one letter U+0149 into U+02BC and an n.
+expect Apostrophe.all.all(each => key("\u{149}") == key("{each.text}N"))
+
+expect key("Tama") != key("\u{422}ama")  // a Cyrillic T

@@ -110,6 +110,13 @@ test "a name is on one stand only" {
   expect broken_rule(State {}, state_with(renamed)) == "a name is on one stand only"
 }
 
+test "a name is on one stand only, whichever apostrophe was typed" {
+  twin = each("O‘Neil", "O’Neil", "O\u{2bb}Neil", "O\u{2bc}Neil")
+  was = tally.unchecked_day([(1, "O'Neil")])
+  now = tally.unchecked_day([(1, "O'Neil"), (2, twin)])
+  expect rule_broken_by(was, now) == "a name is on one stand only"
+}
+
 test "no blank name is given, but one that's already saved can be counted and corrected" {
   named = tally.unchecked_day([(1, "Tama")])
   blank = tally.unchecked_day([(1, "\u{200b}")])

@@ -14,9 +14,6 @@
   stand number, which keeps the two tallies apart.
 - **Is "a count disputed after a recount" a second dispute?** It's taken to be: a recount can itself be
   recounted. A dispute isn't recorded by itself, and the disputed count stands until its recount is entered.
-- **Should different letters that look alike make one name?** They don't: "O'Neil" with a straight and with
-  a curly apostrophe can be on two stands, and so can "Tama" with a Latin and with a Cyrillic T. Tallies are
-  kept by stand, so no count is mixed up, but the pay sheet could mislead.
 
 ## Rules that must always hold
 1. A shearer's tally is the sum of the latest counts of his runs.
@@ -29,8 +26,8 @@
 6. The screens and the contractor's download show the same tallies as the board.
 7. Only a manager changes anything.
 8. An entry changes only what it names, and leaves every other date, stand and run as it was.
-9. A name is on only one stand in a day, ignoring case, how an accent was typed, invisible characters,
-   spaces at its ends, and the number and kind of spaces between its words.
+9. A name is on only one stand in a day, ignoring case, how an accent was typed, which apostrophe was
+   typed, invisible characters, spaces at its ends, and the number and kind of spaces between its words.
 10. An entry that was saved under an idempotency key is never made again by a retry.
 11. A recount that names the count it replaces never replaces any other number, however entries race or
     are retried.

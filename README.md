@@ -41,6 +41,8 @@ Each path begins with `/days/DATE`. Only a manager may use the first six, which 
 
 Stands go from 1 to 100, runs from 1 to 50, and counts and marks from 0 to 100,000. A refusal looks like `{"error":"already_counted","message":"…"}`. `GET /healthz` needs no token.
 
+A name can be on only one stand in a day, and is shown as typed. When names are compared, these five count as one character: ' (U+0027), ‘ (U+2018), ’ (U+2019), ʻ (U+02BB) and ʼ (U+02BC). So "O’Neil" gets 409 `name_taken` if "O'Neil" is on another stand, but "ONeil" doesn't. Other letters that look alike, such as a Latin and a Cyrillic T, stay different.
+
 A recount should name the disputed count in `replaces`, a whole number from 0 to 100,000, which may equal `count`. It's saved only if that's the run's latest count at that moment. Otherwise it gets 409 `count_changed` and changes nothing, though `empty_stand` and `not_counted` come first. Any other value but null gets 400, and a first count doesn't take `replaces`. The check has two limits:
 - A recount that leaves `replaces` out, or gives null, replaces whatever count is there.
 - Only the numbers are compared. A run that has gone from 50 to 52 and back to 50 matches 50, and so does the wrong stand, run or date if its count is 50 too.
@@ -73,7 +75,8 @@ It's also proved that the function which saves today's six kinds of entry reads 
 
 **Only tested:**
 - That each route passes on the right date, stand, run and value, saves the day that it changed, sends the board or sheet that it made, and refuses with the right code.
-- Which spellings are one name, and which names are allowed.
+- Which spellings are one name, including the five apostrophes, and which names are allowed.
+- That a day which an older release saved with twin names still opens, takes counts and can be corrected.
 - The JSON and the CSV as they're sent, and that the screens are told of each entry.
 - Sign-in, and that confirmed entries survive races, crashes, power cuts and a full disk.
 - That retrying a saved entry changes nothing.

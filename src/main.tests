@@ -14,9 +14,12 @@ const manager_token = "the-managers-long-token"
 const reader_token = "the-screens-long-token"
 const today = "/days/2027-03-01"
 
-fn with_server(scene: fn()) {
+fn with_server(scene: fn()) { with_server_on([], scene) }
+
+// `files` are on the disk before the server starts.
+fn with_server_on(files: [(Str, [u8])], scene: fn()) {
   tokens = ["MANAGER_TOKENS=mere:{manager_token}", "READER_TOKENS=wall:{reader_token}"]
-  scenarios.run(main, settings: tokens, scene)
+  scenarios.run(main, settings: tokens, files: files, scene)
 }
 
 fn manager() -> TestClient {
@@ -92,6 +95,20 @@ test "a name that differs only by its apostrophe is the same name, and is shown 
     expect is_refused(correct_name(4, "O\u{2bc}Neil"), 409, "name_taken")
     expect correct_name(3, "O’Neil").status() == 204
     expect summary(todays_board()) == "1 O’Neil 0, 2 ONeil 0"
+  })
+}
+
+// Saved by a build that told apostrophes apart, with "O'Neil" on stand 1 and "O’Neil" on stand 2.
+// The empty space at the end of state.1 is cut off.
+const saved_twins: [(Str, [u8])] = embed "../test/saved_twins/"
+
+test "a day that was saved with twin names opens, takes counts and can be corrected" {
+  with_server_on(saved_twins, () => {
+    expect summary(todays_board()) == "1 O'Neil 0, 2 O’Neil 0"
+    expect count_out(1, 1, 50).status() == 204 and count_out(2, 1, 49).status() == 204
+    expect correct_name(2, "O’Neil J").status() == 204
+    expect is_refused(correct_name(2, "O’Neil"), 409, "name_taken")
+    expect summary(todays_board()) == "1 O'Neil 50, 2 O’Neil J 49"
   })
 }
 

@@ -6,7 +6,8 @@ pub fn is_blank(name: Str) -> Bool {
 }
 
 // Two names are the same if they have the same key. It ignores case, how an accent was typed,
-// invisible characters, and all spacing but where one word ends and the next begins.
+// which apostrophe was typed, invisible characters, and all spacing but where one word ends and the
+// next begins.
 pub fn key(name: Str) -> Text {
   var shown = ""
   for char in name.chars {
@@ -14,7 +15,18 @@ pub fn key(name: Str) -> Text {
   }
 
   words = unicode.split_where(shown, is_gap).filter(word => not word.is_empty())
-  unicode.name_key(words.join(" "))
+
+  // Apostrophes come last, since ignoring case can make one, as it does of the letter ŉ.
+  var folded = ""
+  for char in unicode.name_key(words.join(" ")).chars {
+    folded.push_char(if is_apostrophe(char) { '\'' } else { char })
+  }
+
+  folded
+}
+
+fn is_apostrophe(char: Char) -> Bool {
+  char is '\'' | '\u{2018}' | '\u{2019}' | '\u{2bb}' | '\u{2bc}'
 }
 
 // Unicode doesn't count the blank Braille cell as a space, though it looks like one.

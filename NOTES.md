@@ -1,19 +1,8 @@
 # Notes
 
 ## Open questions
-- **Should a day be closed once it's paid, and should replaced counts and names be kept?** Neither is. A
-  recount or a new name that's sent to the wrong stand or date is accepted, even after the sheet has been
-  downloaded. The log says who changed which run or stand, but the old value is gone.
-- **Who may see the board?** SPEC.md doesn't say. Tallies decide pay, so every caller needs a token: a
-  manager's to enter anything, and a reader's (a screen or the contractor) to look.
-- **Are the screens web browsers?** The server has no page, takes a token only in the Authorization header,
-  and allows no other site's page to call it. So a browser can't show the board or follow a link to the
-  sheet without a program or a proxy in between.
-- **Can a shearer change stands, or share one, during a day?** SPEC.md counts by stand and breaks ties by
-  stand, so for now each has one stand for the whole day. Someone who takes over a stand needs a spare
-  stand number, which keeps the two tallies apart.
-- **Is "a count disputed after a recount" a second dispute?** It's taken to be: a recount can itself be
-  recounted. A dispute isn't recorded by itself, and the disputed count stands until its recount is entered.
+- **Should a day be closed once it's paid?** It isn't, so an entry that's sent to the wrong date can change
+  a day whose sheet has already been downloaded.
 
 ## Rules that must always hold
 1. A shearer's tally is the sum of the latest counts of his runs.
@@ -33,6 +22,10 @@
     are retried.
 
 ## Other rules
+- Every caller needs a token, even to read. Only `/healthz` doesn't.
+- The screens have a client of their own, and the service has no page.
+- A shearer keeps one stand for the whole day. Someone who takes over a stand needs a spare stand number,
+  which keeps the two tallies apart.
 - Each date has its own board and its own shearers. The caller names the date, so the server's clock and
   time zone don't matter, and a past day can still be corrected. No day is ever deleted.
 - A day with no shearers has an empty board, which a screen can wait on, but its download is a 404.
@@ -41,7 +34,9 @@
 - A name is shown as it was typed. A blank or twin name that an older release saved stays until it's corrected.
 - Correcting a name gives that stand's counts to the new name, so it isn't the way to change shearers.
 - Runs may be entered in any order, or skipped. A count that was entered for the wrong run is recounted to 0.
-- A count that was replaced isn't kept.
+- A recount can itself be recounted. A dispute isn't recorded, and the disputed count stands until its
+  recount is entered.
+- A count or a name that was replaced isn't kept.
 - Idempotency keys belong to a manager's name and never expire. Using one again for a different entry,
   even on another date, gets 409 `key_reused`.
 - A recount that was refused uses up no key, so its retry is judged afresh, against the count at that time.

@@ -52,7 +52,7 @@ A client that retries should give each entry a new `Idempotency-Key` header, and
 ## What's proved, and what's tested
 **Proved, of each kind of entry** (src/tally.stet):
 - A count is accepted just when its stand has a shearer and its run has no count yet, and a recount just when the run has one and the recount names that count or none. A recount replaces that count and adds nothing.
-- When a recount names a count, its route saves no change to any count of another number, on any stand or run. That's judged against the day as it is at the moment of saving (src/entries.stet).
+- When a recount names a count, its route replaces no other number, on any stand or run. That's judged against the day as it is at the moment of saving (src/entries.stet).
 - A shearer is added just when his stand is empty and his name is on no other, and he starts with no counts or marks. A name is corrected just when its stand has a shearer and the name is on no other.
 - Marks are set just when the stand has a shearer, and he's taken off just when his tally is 0.
 - An entry changes only the count, name, marks or stand that it names, and one that's refused changes nothing.
@@ -69,7 +69,7 @@ A client that retries should give each entry a new `Idempotency-Key` header, and
 
 It's also proved that the function which saves today's six kinds of entry reads and saves only the date that it's given.
 
-**Where the proofs stop.** They're about calls that return, and they take the store's word that it keeps what it's given. The rules on saved data can't tell a recount from another route's overwriting one count, and say nothing of marks or of a route's giving one shearer's counts to another by changing names. What makes a name blank, or the same as another, is defined in src/names.stet and only tested. The board's proof ends before it's written as JSON, and the sheet's at the cells that the CSV writer is given.
+**Where the proofs stop.** They're about calls that return, and they take the store's word that it keeps what it's given. The rules on saved data can't tell a recount from another route's overwriting one count, so `replaces` is proved of today's recount route only. They say nothing of marks or of a route's giving one shearer's counts to another by changing names. What makes a name blank, or the same as another, is defined in src/names.stet and only tested. The board's proof ends before it's written as JSON, and the sheet's at the cells that the CSV writer is given.
 
 **Checked at run time:** a count is never negative (whenever one is read from a request or from disk), and only a manager changes a day (at every save).
 

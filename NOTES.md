@@ -1,8 +1,9 @@
 # Notes
 
 ## Open questions
-- **Should a day be closed once it's paid?** It isn't, so an entry that's sent to the wrong date can change
-  a day whose sheet has already been downloaded.
+- **Should a blank name stop a sign-off?** Only an older release could have saved one. It isn't among the
+  refusals that were asked for, so the day is signed off, and all the blank names in a range are paid as one
+  shearer.
 
 ## Rules that must always hold
 1. A shearer's tally is the sum of the latest counts of his runs.
@@ -20,6 +21,11 @@
 10. An entry that was saved under an idempotency key is never made again by a retry.
 11. A recount that names the count it replaces never replaces any other number, however entries race or
     are retried.
+12. A signed-off day never changes until it's reopened, however entries race, so a date and sign-off number
+    always stand for the same names, counts and rates.
+13. Every sheep counted in the range is on the pay sheet exactly once, under its shearer and at its run's
+    rate.
+14. Splitting a range in two never changes anyone's total pay.
 
 ## Other rules
 - Every caller needs a token, even to read. Only `/healthz` doesn't.
@@ -27,23 +33,27 @@
 - A shearer keeps one stand for the whole day. Someone who takes over a stand needs a spare stand number,
   which keeps the two tallies apart.
 - Each date has its own board and its own shearers. The caller names the date, so the server's clock and
-  time zone don't matter, and a past day can still be corrected. No day is ever deleted.
+  time zone don't matter. A past day can still be corrected, once it's reopened if it was signed off. No day
+  is ever deleted.
 - A day with no shearers has an empty board, which a screen can wait on, but its download is a 404.
 - A name is 1 to 100 printable characters, and they can't all be spaces or invisible. Two shearers of one
-  name need telling apart, as in "Tama R".
+  name need telling apart, as in "Tama R", even on different days, or the pay sheet takes them for one.
 - A name is shown as it was typed. A blank or twin name that an older release saved stays until it's corrected.
 - Correcting a name gives that stand's counts to the new name, so it isn't the way to change shearers.
 - Runs may be entered in any order, or skipped. A count that was entered for the wrong run is recounted to 0.
 - A recount can itself be recounted. A dispute isn't recorded, and the disputed count stands until its
   recount is entered.
-- A count or a name that was replaced isn't kept.
+- A count, a name or a rate that was replaced isn't kept, so the pay sheet for an earlier sign-off can't be
+  downloaded again.
+- A rate can be replaced, but not removed. One for a run with no sheep is on no pay sheet.
+- Each sign-off gets the next number, even if nothing was corrected while the day was open.
 - Idempotency keys belong to a manager's name and never expire. Using one again for a different entry,
   even on another date, gets 409 `key_reused`.
-- A recount that was refused uses up no key, so its retry is judged afresh, against the count at that time.
-- Penalty marks only break ties, and take no sheep off a tally.
+- An entry that was refused uses up no key, so its retry is judged afresh, against the day at that time.
+- Penalty marks only break ties, and take no sheep off a tally and nothing off pay.
 - A screen may get one event for several entries that were made close together.
 - One name in the token lists may have 100 streams open, and the next gets 429.
-- The CSV has a column for each run in which anyone was counted, and a blank where a shearer wasn't. A name
-  that a spreadsheet would run as a formula, or change as it would 007, gets a ' before it, and so does a
-  formula that follows a comma in a name.
+- The day's sheet has a column for each run in which anyone was counted, and a blank where a shearer wasn't.
+- On both sheets, a name or a class that a spreadsheet would run as a formula, or change as it would 007,
+  gets a ' before it, and so does a formula that follows a comma in one.
 - The server doesn't start without both lists of tokens, or if a token is in both.

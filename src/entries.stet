@@ -5,7 +5,7 @@ import time
 import server/http { Request, Response, Staff }
 import server/verbs { Verbs }
 import ./state { State, database }
-import ./tally { Count, Day, Marks, NewName, Refusal, Run, Stand }
+import ./tally { CentsPer100, Count, Day, Marks, NewName, Refusal, Run, Stand }
 
 pub fn add_routes(edit router: http.Router<Text>) {
   router.write("POST /days/:date/stands", add_shearer)
@@ -14,6 +14,7 @@ pub fn add_routes(edit router: http.Router<Text>) {
   router.write("POST /days/:date/stands/:stand/runs/:run/count", count_out)
   router.write("POST /days/:date/stands/:stand/runs/:run/recount", recount)
   router.write("PUT /days/:date/stands/:stand/penalty-marks", set_penalty_marks)
+  router.write("PUT /days/:date/runs/:run/rate", set_rate)
 }
 
 data NewShearer is Json { stand: Stand, shearer: NewName }
@@ -94,6 +95,18 @@ fn set_penalty_marks(
   marked: Marked,
 ) -> Response {
   change_day(manager, request, date, day => day.set_penalty_marks(stand, marked.penalty_marks))
+}
+
+data NewRate is Json { class: NewName, cents_per_100: CentsPer100 }
+
+fn set_rate(
+  manager: Staff<Text>,
+  request: Request,
+  date: time.Date,
+  run: Run,
+  rate: NewRate,
+) -> Response {
+  change_day(manager, request, date, day => day.set_rate(run, rate.class, rate.cents_per_100))
 }
 
 // Checks and saves an entry in one change, so two that arrive together can't both pass a check.

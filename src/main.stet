@@ -9,12 +9,14 @@ import server/saved_state
 import ./access
 import ./entries
 import ./pay_sheet
+import ./rates
 import ./screens
 import ./state { database }
 
 fn add_routes(edit router: http.Router<Text>) {
   entries.add_routes(edit router)
   screens.add_routes(edit router)
+  rates.add_routes(edit router)
   pay_sheet.add_routes(edit router)
   router.health("/healthz", () => true)
 }

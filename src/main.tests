@@ -492,6 +492,59 @@ test "a shearer can be taken off only while he has no sheep to his name" {
   })
 }
 
+fn set_rate(
+  run: Int,
+  class: Str,
+  cents_per_100: Int,
+  day: Str = today,
+  client: TestClient = manager(),
+) -> Reply {
+  body = json.object().put("class", class).put("cents_per_100", cents_per_100).finish()
+  client.put("{day}/runs/{run}/rate", body)
+}
+
+fn todays_rates() -> Reply { reader().get("{today}/rates") }
+
+test "a rate needs no shearer, can be replaced, and is shown in order of run" {
+  with_server(() => {
+    for (run, class, cents) in [(50, "rams", 1_000_000), (9, "lambs", 20_000), (10, " Ewes", 0)] {
+      expect set_rate(run, class, cents).status() == 204
+    }
+
+    expect set_rate(9, "hoggets", 21_025).status() == 204
+    restart_after(:crash)
+    expect todays_rates().json_at("rates")
+      == `[{"run":9,"class":"hoggets","cents_per_100":21025},`
+        + `{"run":10,"class":" Ewes","cents_per_100":0},`
+        + `{"run":50,"class":"rams","cents_per_100":1000000}]`
+    expect reader().get("/days/2027-03-02/rates").json_at("rates") == "[]"
+    expect summary(todays_board()) == ""
+    expect is_refused(reader().get("{today}/tallies.csv"), 404, "no_shearers")
+  })
+}
+
+test "a rate needs a real run, a class that could be a name, and a whole number of cents" {
+  with_server(() => {
+    for run in [0, 51] { expect set_rate(run, "ewes", 23_550).status() == 404 }
+    for class in ["", " ", "\u{200b}", "a\nb", "ā".repeat(101)] {
+      expect set_rate(1, class, 23_550).status() == 400
+    }
+
+    for cents in ["-1", "1000001", "235.5", `"23550"`, "null", "true"] {
+      body = "\{\"class\":\"ewes\",\"cents_per_100\":{cents}}"
+      expect manager().put("{today}/runs/1/rate", body).status() == 400
+    }
+
+    for body in [`{"class":"ewes"}`, `{"cents_per_100":23550}`] {
+      expect manager().put("{today}/runs/1/rate", body).status() == 400
+    }
+
+    expect set_rate(1, "ewes", 23_550, client: reader()).status() == 403
+    expect todays_rates().json_at("rates") == "[]"
+    expect set_rate(1, "ā".repeat(100), 23_550).status() == 204
+  })
+}
+
 test "when two managers count out the same run, one count stands and the other is refused" {
   with_server(() => {
     _ = add_shearer(1, "Tama")
@@ -649,6 +702,7 @@ fn set_up_shed(name: Str) -> Customer {
     .put("{today}/stands/{stand}/name", json.object().put("shearer", "{name} junior").finish())
   _ = add_shearer(100, "a mistake")
   _ = manager().delete("{today}/stands/100")
+  _ = set_rate(1, "ewes", 23_550)
   Customer { people: [manager(), reader()], refused: [(reader(), "POST PUT DELETE /*")] }
 }
 
@@ -665,7 +719,7 @@ test "every read needs a token" {
   with_server(() => {
     guesser = as_user("guesser").with_header("authorization", "Bearer [REDACTED]")
     for client in [anonymous(), guesser] {
-      for path in ["board", "live", "tallies.csv"] {
+      for path in ["board", "live", "tallies.csv", "rates"] {
         expect client.get("{today}/{path}").status() == 401
       }
     }

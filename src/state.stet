@@ -14,12 +14,12 @@ pub State is store.Tables
 
 pub const database = saved_state.Database<State>.new()
 
-// A day on which nothing has been entered has no shearers.
+// A day on which nothing has been entered has no shearers and no rates.
 pub fn State.day(self, date: time.Date) -> Day {
   claim if @days.row(date) is some(saved) {
     identical(result, saved.day)
   } else {
-    result.shearers.is_empty()
+    result.shearers.is_empty() and result.rates.is_empty()
   }
 
   @days.get(date)?.day else Day()

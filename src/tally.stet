@@ -10,6 +10,7 @@ pub type Stand = Int where 1 <= it <= 100
 pub type Run = Int where 1 <= it <= 50
 pub type Count = Int where 0 <= it <= 100_000
 pub type Marks = Int where 0 <= it <= 100_000
+pub type CentsPer100 = Int where 0 <= it <= 1_000_000
 
 pub type Name = Text where is_name(it), "must be 1 to 100 printable characters"
 
@@ -32,7 +33,14 @@ pub fn Shearer.tally(self) -> Int {
   Int(maps.sum(@counts, count => count))
 }
 
-pub type Day { pub readonly shearers: Map<Stand, Shearer> = Map() }
+// What a run pays on every stand. A class, such as "ewes", is checked and compared as a name is.
+pub data Rate { class: Name, cents_per_100: CentsPer100 }
+
+pub type Day {
+  pub readonly shearers: Map<Stand, Shearer> = Map(),
+  pub readonly rates: Map<Run, Rate> = Map(),
+}
+
 pub Day is store.Row
 
 pub fn Day.new() -> Day { Day {} }
@@ -59,9 +67,10 @@ spec fn Day.is_free_for(self, name: Name, stand: Stand) -> Bool {
   every other, shearer in @shearers { other == stand or names.key(shearer.name) != names.key(name) }
 }
 
-// Every other stand has the same shearer, with the same counts and marks, or is still empty.
+// Every other stand has the same shearer, with the same counts and marks, or is still empty. The
+// rest of the day is as it was.
 spec fn Day.differs_only_at(self, before: Day, stand: Stand) -> Bool {
-  every other: Stand {
+  identical(self, Day { ..before, shearers: @shearers }) and every other: Stand {
     other == stand or identical(@shearers.get(other), before.shearers.get(other))
   }
 }
@@ -200,4 +209,13 @@ pub fn Day.set_penalty_marks(edit self, stand: Stand, marks: Marks) {
 
   edit shearer = @shearers.get(stand) else fail Refusal.empty_stand
   shearer.penalty_marks = marks
+}
+
+// Sets or replaces a run's rate. The run needn't have been counted, nor the day have a shearer.
+pub fn Day.set_rate(edit self, run: Run, class: NewName, cents_per_100: CentsPer100) {
+  claim @rates.get(run) == Rate { class, cents_per_100 }
+  claim every other: Run { other == run or @rates.get(other) == (old @rates).get(other) }
+  claim identical(self, Day { ..old self, rates: @rates })
+
+  @rates[run] = Rate { class, cents_per_100 }
 }

@@ -5,7 +5,7 @@ import time
 import server/http { Request, Response, Staff }
 import server/verbs { Verbs }
 import ./state { State, database }
-import ./tally { CentsPer100, Count, Day, Marks, NewName, Refusal, Run, Stand }
+import ./tally { CentsPer100, Count, Day, Marks, NewName, RateMissing, Refusal, Run, Stand }
 
 pub fn add_routes(edit router: http.Router<Text>) {
   router.write("POST /days/:date/stands", add_shearer)
@@ -15,6 +15,8 @@ pub fn add_routes(edit router: http.Router<Text>) {
   router.write("POST /days/:date/stands/:stand/runs/:run/recount", recount)
   router.write("PUT /days/:date/stands/:stand/penalty-marks", set_penalty_marks)
   router.write("PUT /days/:date/runs/:run/rate", set_rate)
+  router.write("POST /days/:date/sign-off", sign_off)
+  router.write("DELETE /days/:date/sign-off", reopen)
 }
 
 data NewShearer is Json { stand: Stand, shearer: NewName }
@@ -109,12 +111,33 @@ fn set_rate(
   change_day(manager, request, date, day => day.set_rate(run, rate.class, rate.cents_per_100))
 }
 
-// Checks and saves an entry in one change, so two that arrive together can't both pass a check.
+fn sign_off(manager: Staff<Text>, request: Request, date: time.Date) -> Response {
+  change_day(manager, request, date, day => day.sign_off())
+}
+
+fn reopen(manager: Staff<Text>, request: Request, date: time.Date) -> Response {
+  change_any_day(manager, request, date, day => day.reopen())
+}
+
+// Makes an entry that needs the day to be open, as all do but reopening it.
 fn change_day(
   manager: Staff<Text>,
   request: Request,
   date: time.Date,
-  enter: pure fn(edit Day) fails Refusal,
+  enter: pure fn(edit Day) fails Refusal | RateMissing,
+) -> Response {
+  change_any_day(manager, request, date, day => {
+    if day.is_signed_off { fail Refusal.signed_off }
+    enter(edit day)
+  })
+}
+
+// Checks and saves an entry in one change, so two that arrive together can't both pass a check.
+fn change_any_day(
+  manager: Staff<Text>,
+  request: Request,
+  date: time.Date,
+  enter: pure fn(edit Day) fails Refusal | RateMissing,
 ) -> Response {
   database.write(request, manager, (state, _) => {
     // An entry is made on its own date's day, and is confirmed only after that's been put back.
@@ -123,8 +146,12 @@ fn change_day(
     claim if succeeds { State.save_day called }
 
     var day = state.day(date)
-    enter(edit day) catch refusal {
-      fail error.new(refusal.status, refusal.message, code: "{refusal}")
+    enter(edit day) catch e {
+      fail match e {
+        Refusal(refusal) => error.new(refusal.status, refusal.message, code: "{refusal}")
+        RateMissing(missing) =>
+          error.new(409, "There are sheep but no rate in run {missing.run}.", code: "rate_missing")
+      }
     }
 
     state.save_day(date, day)

@@ -32,7 +32,7 @@ fn main() {
     logged_params: ["date", "stand", "run"],
   }
 
-  // A past day can always be corrected, so even a very late retry could undo a newer entry. Keys
+  // A past day can always be reopened, so even a very late retry could undo a newer entry. Keys
   // are kept for good, and any cap on them would one day shut a manager out.
   store_options = saved_state.Options {
     idempotency_key_ttl: forever,

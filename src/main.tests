@@ -545,6 +545,144 @@ test "a rate needs a real run, a class that could be a name, and a whole number 
   })
 }
 
+fn sign_off(day: Str = today, client: TestClient = manager()) -> Reply {
+  client.post("{day}/sign-off", "")
+}
+
+fn reopen(client: TestClient = manager()) -> Reply { client.delete("{today}/sign-off") }
+
+fn is_refused_naming(reply: Reply, code: Str, named: Str) -> Bool {
+  is_refused(reply, 409, code) and reply.text_at("message").contains(named)
+}
+
+// Tama is on stand 1 with 51, 53 and 61, and has 2 marks. Hine is on stand 2 with 51, 48, 0 and 0.
+fn count_first_day() {
+  count_tama_and_hine()
+  _ = recount(1, 1, 51)
+  _ = set_marks(1, 2)
+  for (stand, run, count) in [(1, 2, 53), (1, 3, 61), (2, 2, 48), (2, 3, 0), (2, 4, 0)] {
+    expect count_out(stand, run, count).status() == 204
+  }
+}
+
+fn rate_first_day() {
+  for (run, class, cents) in [(1, "ewes", 23_550), (2, "Ewes", 23_550), (3, "lambs", 21_025)] {
+    expect set_rate(run, class, cents).status() == 204
+  }
+}
+
+test "a day can't be signed off until it has a shearer, and a rate for each run with sheep" {
+  with_server(() => {
+    expect todays_rates().body == `{"signed_off":false,"sign_offs":0,"rates":[]}`
+    expect is_refused(sign_off(), 404, "no_shearers")
+    expect set_rate(1, "ewes", 23_550).status() == 204
+    expect is_refused(sign_off(), 404, "no_shearers")
+
+    count_first_day()
+    expect is_refused_naming(sign_off(), "rate_missing", "run 2.")
+    expect set_rate(2, "Ewes", 23_550).status() == 204
+    expect is_refused_naming(sign_off(), "rate_missing", "run 3.")
+    for cents in [20_000, 21_025] { expect set_rate(3, "lambs", cents).status() == 204 }
+
+    expect sign_off(client: reader()).status() == 403
+    expect todays_rates().body
+      == `{"signed_off":false,"sign_offs":0,"rates":[`
+        + `{"run":1,"class":"ewes","cents_per_100":23550},`
+        + `{"run":2,"class":"Ewes","cents_per_100":23550},`
+        + `{"run":3,"class":"lambs","cents_per_100":21025}]}`
+    expect sign_off().status() == 204  // Run 4 has a count, but no sheep.
+  })
+}
+
+test "the run that's named is the lowest with no rate, on whichever stand and whenever counted" {
+  with_server(() => {
+    for (stand, name) in [(1, "Tama"), (2, "Hine")] { _ = add_shearer(stand, name) }
+    for (stand, run) in [(1, 50), (2, 10), (2, 9)] { _ = count_out(stand, run, 1) }
+    for run in [9, 10, 50] {
+      expect is_refused_naming(sign_off(), "rate_missing", "run {run}.")
+      _ = set_rate(run, "ewes", 0)
+    }
+
+    expect sign_off().status() == 204
+  })
+}
+
+test "a signed-off day refuses every entry ahead of other refusals, but not a saved one's retry" {
+  with_server(() => {
+    count_first_day()
+    rate_first_day()
+    retrying = manager().with_header("idempotency-key", "recount")
+    expect recount(1, 1, 51, retrying).status() == 204
+    screen = reader().stream("{today}/live")
+    before = next_board(screen).body
+    tallies = pay_sheet_rows()
+
+    expect sign_off().status() == 204
+    expect next_board(screen).body == before
+    rates = todays_rates().body
+    expect rates.starts_with(`{"signed_off":true,"sign_offs":1,`)
+
+    for stand in [1, 9] {
+      replies = [
+        add_shearer(stand, "Wi"),
+        add_shearer(stand, "Hine"),
+        correct_name(stand, "Tama R"),
+        manager().delete("{today}/stands/{stand}"),
+        count_out(stand, 1, 50),
+        count_out(stand, 4, 50),
+        recount(stand, 1, 50),
+        recount_replacing(stand, 1, count: 50, replaces: 49),
+        set_marks(stand, 0),
+        set_rate(1, "ewes", 23_550),
+        sign_off(),
+      ]
+      for reply in replies { expect is_refused(reply, 409, "signed_off") }
+    }
+
+    expect count_out(1, 4, -1).status() == 400
+    expect recount(1, 1, 51, retrying).status() == 204
+    expect screen.read_for(1m).is_empty()
+
+    restart_after(:power_cut)
+    expect is_refused(count_out(1, 4, 50), 409, "signed_off")
+    expect todays_board().body == before and todays_rates().body == rates
+    expect pay_sheet_rows() == tallies
+  })
+}
+
+test "a reopened day takes corrections, and isn't closed by a retry of its sign-off" {
+  with_server(() => {
+    count_first_day()
+    rate_first_day()
+    expect is_refused(reopen(), 409, "not_signed_off")
+    signing = manager().with_header("idempotency-key", "sign-off")
+    reopening = manager().with_header("idempotency-key", "reopen")
+    expect sign_off(client: signing).status() == 204
+
+    expect reopen(reader()).status() == 403
+    expect reopen(reopening).status() == 204
+    expect is_refused(reopen(), 409, "not_signed_off")
+    expect sign_off(client: signing).status() == 204
+    expect todays_rates().body.starts_with(`{"signed_off":false,"sign_offs":1,`)
+
+    expect recount(2, 2, 49).status() == 204 and sign_off().status() == 204
+    expect reopen(reopening).status() == 204
+    expect todays_rates().body.starts_with(`{"signed_off":true,"sign_offs":2,`)
+  })
+}
+
+test "a day that was saved with twin names is open, and is signed off once they're told apart" {
+  with_server_on(saved_twins, () => {
+    expect todays_rates().body == `{"signed_off":false,"sign_offs":0,"rates":[]}`
+    expect is_refused(sign_off(), 409, "name_taken")
+
+    _ = count_out(1, 1, 50)  // The names are refused ahead of the missing rate.
+    expect is_refused(sign_off(), 409, "name_taken")
+    _ = recount(1, 1, 0)
+    expect correct_name(2, "O’Neil J").status() == 204 and sign_off().status() == 204
+  })
+}
+
 test "when two managers count out the same run, one count stands and the other is refused" {
   with_server(() => {
     _ = add_shearer(1, "Tama")
@@ -703,6 +841,8 @@ fn set_up_shed(name: Str) -> Customer {
   _ = add_shearer(100, "a mistake")
   _ = manager().delete("{today}/stands/100")
   _ = set_rate(1, "ewes", 23_550)
+  _ = sign_off()
+  _ = reopen()
   Customer { people: [manager(), reader()], refused: [(reader(), "POST PUT DELETE /*")] }
 }
 

@@ -14,12 +14,15 @@ pub State is store.Tables
 
 pub const database = saved_state.Database<State>.new()
 
-// A day on which nothing has been entered has no shearers and no rates.
+// A day on which nothing has been entered is open, and has no shearers and no rates.
 pub fn State.day(self, date: time.Date) -> Day {
   claim if @days.row(date) is some(saved) {
     identical(result, saved.day)
   } else {
-    result.shearers.is_empty() and result.rates.is_empty()
+    result.shearers.is_empty()
+      and result.rates.is_empty()
+      and not result.is_signed_off
+      and result.sign_offs == 0
   }
 
   @days.get(date)?.day else Day()

@@ -36,9 +36,13 @@ pub fn Shearer.tally(self) -> Int {
 // What a run pays on every stand. A class, such as "ewes", is checked and compared as a name is.
 pub data Rate { class: Name, cents_per_100: CentsPer100 }
 
+// `sign_offs` is how often the day has been signed off, and so is the number of the latest
+// sign-off.
 pub type Day {
   pub readonly shearers: Map<Stand, Shearer> = Map(),
   pub readonly rates: Map<Run, Rate> = Map(),
+  pub readonly is_signed_off: Bool = false,
+  pub readonly sign_offs: Int = 0,
 }
 
 pub Day is store.Row
@@ -53,7 +57,13 @@ pub table Refusal | status: u16 | message: error.Sentence {
   not_counted     | 409         | "That run hasn't been counted out."
   count_changed   | 409         | "That run's latest count isn't the one that this recount replaces."
   has_sheep       | 409         | "That shearer has sheep to his name."
+  no_shearers     | 404         | "That day has no shearers."
+  signed_off      | 409         | "That day is signed off. Reopen it to make a correction."
+  not_signed_off  | 409         | "That day isn't signed off."
 }
+
+// The lowest run that has sheep but no rate.
+pub data RateMissing { run: Run }
 
 // Whether a shearer of this name is on any stand but the given one.
 fn Day.is_elsewhere(self, name: Name, stand: Stand) -> Bool {
@@ -218,4 +228,64 @@ pub fn Day.set_rate(edit self, run: Run, class: NewName, cents_per_100: CentsPer
   claim identical(self, Day { ..old self, rates: @rates })
 
   @rates[run] = Rate { class, cents_per_100 }
+}
+
+// Closes the day, once it's clear who is to be paid, and at what rate, for every sheep.
+pub fn Day.sign_off(edit self) {
+  require not @is_signed_off
+
+  claim if (old @shearers).is_empty() {
+    fails Refusal.no_shearers
+  } else if (old self).has_twin_names() {
+    fails Refusal.name_taken
+  } else if (old self).lowest_unrated_run() is some(run) {
+    fails RateMissing { run }
+  } else {
+    succeeds
+  }
+
+  claim if succeeds {
+    identical(self, Day { ..old self, is_signed_off: true, sign_offs: old @sign_offs + 1 })
+  }
+
+  claim if fails { identical(self, old self) }
+
+  if @shearers.is_empty() { fail Refusal.no_shearers }
+  if @has_twin_names() { fail Refusal.name_taken }
+  if @lowest_unrated_run() is some(run) { fail RateMissing { run } }
+  @is_signed_off = true
+  @sign_offs += 1
+}
+
+// Only an older release can have saved one name on two stands.
+fn Day.has_twin_names(self) -> Bool {
+  claim result == any stand, shearer in @shearers { not @is_free_for(shearer.name, stand) }
+
+  keys = @shearers.map((stand, shearer) => (stand, names.key(shearer.name)))
+  keys.any(((stand, key)) => keys.any(((other, other_key)) => other != stand and other_key == key))
+}
+
+fn Day.lowest_unrated_run(self) -> Run? {
+  claim if result is some(run) { @has_sheep_in(run) and not @rates.has(run) }
+  claim every run: Run {
+    if @has_sheep_in(run) and not @rates.has(run) { result is some(lowest) and lowest <= run }
+  }
+
+  @shearers.values()
+    .flat_map(shearer => shearer.counts.filter((_, count) => count > 0).keys())
+    .filter(run => not @rates.has(run))
+    .min()
+}
+
+spec fn Day.has_sheep_in(self, run: Run) -> Bool {
+  any _, shearer in @shearers { shearer.counts.get(run) is some(count) and count > 0 }
+}
+
+// Opens the day for corrections. Its next sign-off will have a new number.
+pub fn Day.reopen(edit self) {
+  claim succeeds == old @is_signed_off
+  claim identical(self, Day { ..old self, is_signed_off: false })
+
+  if not @is_signed_off { fail Refusal.not_signed_off }
+  @is_signed_off = false
 }

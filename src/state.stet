@@ -75,6 +75,30 @@ pub State is saved_state.Stored {
     kept_one_recount = tx.keeps_rule("a change replaces at most one count", is_one_recount)
     proved require kept_one_recount
 
+    are_sign_offs_kept = days.all_changes(before.days, (_, earlier, later) => {
+      was = earlier else return true
+      not was.day.is_signed_off or (later is some(now) and is_as_signed_off(was.day, now.day))
+    })
+
+    kept_sign_offs = tx.keeps_rule("a signed-off day can only be reopened", are_sign_offs_kept)
+    proved require kept_sign_offs
+
+    are_numbered = days.all_changes(before.days, (_, earlier, later) => {
+      now = later else return true
+      numbers_sign_offs(earlier?.day else Day(), now.day)
+    })
+
+    kept_numbered = tx.keeps_rule("each sign-off has the next number", are_numbered)
+    proved require kept_numbered
+
+    are_sheep_rated = days.all_changes(before.days, (_, _, later) => {
+      now = later else return true
+      not now.day.is_signed_off or rates_every_sheep(now.day)
+    })
+
+    kept_rated = tx.keeps_rule("a signed-off day has a rate for every sheep", are_sheep_rated)
+    proved require kept_rated
+
     are_names_shown = days.all_changes(before.days, (_, earlier, later) => {
       now = later else return true
       gives_no_blank_name(earlier?.day else Day(), now.day)
@@ -118,6 +142,22 @@ spec fn are_different(a: Name, b: Name) -> Bool {
 }
 
 pub proof fn new_state_has_distinct_names() { claim State {}.has_distinct_names() }
+
+fn is_as_signed_off(was: Day, now: Day) -> Bool {
+  now.shearers == was.shearers and now.rates == was.rates
+}
+
+// The number moves only when an open day is signed off, and never back, so none is used twice.
+fn numbers_sign_offs(was: Day, now: Day) -> Bool {
+  is_new = now.is_signed_off and not was.is_signed_off
+  i128(now.sign_offs) - i128(was.sign_offs) == if is_new { 1 } else { 0 }
+}
+
+fn rates_every_sheep(day: Day) -> Bool {
+  every _, shearer in day.shearers {
+    every run, count in shearer.counts { count == 0 or day.rates.has(run) }
+  }
+}
 
 // An older release may have saved a blank name, which mustn't stop that day's other entries.
 fn gives_no_blank_name(was: Day, now: Day) -> Bool {

@@ -136,3 +136,50 @@ test "twin names that are already saved can be counted, and told apart" {
   corrected.correct_name(2, "Tama R junior")
   for now in [counted, corrected] { expect rule_broken_by(twins, now) is none }
 }
+
+fn signed_off_day() -> Day {
+  var day = day_with([(1, 1, 50), (2, 2, 0)])
+  day.set_rate(1, "ewes", 23_550)
+  day.sign_off()
+  day
+}
+
+test "a signed-off day can only be reopened, and not corrected in the same change" {
+  was = signed_off_day()
+  var now = copy was
+  if each(false, true) { now.reopen() }
+  expect rule_broken_by(was, now) is none
+
+  match each(0..9) {
+    0 => now.add_shearer(3, "Wi")
+    1 => now.correct_name(1, "SHEARER 1")
+    2 => now.remove_shearer(2)
+    3 => now.count_out(1, 2, 0)
+    4 => now.recount(1, 1, 51, none)
+    5 => now.set_penalty_marks(1, 1)
+    6 => now.set_rate(1, "Ewes", 23_550)
+    7 => now.set_rate(1, "ewes", 23_551)
+    else => now.set_rate(2, "ewes", 23_550)
+  }
+
+  expect rule_broken_by(was, now) == "a signed-off day can only be reopened"
+}
+
+test "each sign-off has the next number, and nothing else moves it" {
+  was_signed_off = each(false, true)
+  is_signed_off = each(false, true)
+  number = each(0..=4)
+  was = tally.with_sign_offs(signed_off_day(), was_signed_off, 2)
+  broken = rule_broken_by(was, tally.with_sign_offs(was, is_signed_off, number))
+  if number == (if is_signed_off and not was_signed_off { 3 } else { 2 }) {
+    expect broken is none
+  } else {
+    expect broken == "each sign-off has the next number"
+  }
+}
+
+test "a signed-off day has a rate for every sheep" {
+  was = day_with([(1, 1, 1)])
+  expect rule_broken_by(was, tally.with_sign_offs(was, true, 1))
+    == "a signed-off day has a rate for every sheep"
+}

@@ -2,3 +2,7 @@
 pub fn unchecked_day(names: [(Stand, Name)]) -> Day {
   Day { shearers: Map.of(names, ((stand, name)) => (stand, Shearer { name })) }
 }
+
+pub fn with_sign_offs(day: Day, is_signed_off: Bool, sign_offs: Int) -> Day {
+  Day { ..day, is_signed_off, sign_offs }
+}

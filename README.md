@@ -57,7 +57,7 @@ A client that retries should give each entry a new `Idempotency-Key` header, and
 - Marks are set just when the stand has a shearer, and he's taken off just when his tally is 0.
 - An entry changes only the count, name, marks or stand that it names, and one that's refused changes nothing.
 
-**Proved, of the board and the contractor's sheet** (src/board.stet, src/pay_sheet.stet):
+**Proved, of the board and the contractor's sheet** (src/board.stet, src/day_sheet.stet):
 - The board has each stand's shearer exactly once and nobody else, with his stored name and marks, ranked from 1 by higher tally, then fewer penalty marks, then lower stand.
 - Beside him are just his stored counts, each once and under its own run, in order of run. His tally is their sum.
 - The sheet is made from the board of the date that was asked for. It has a row for each place, in order, and a column for each run in which anyone was counted. Each cell has the board's value for its heading, and a run's cell is blank only if he has no count for it.

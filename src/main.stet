@@ -8,7 +8,7 @@ import server/http
 import server/saved_state
 import ./access
 import ./entries
-import ./pay_sheet
+import ./day_sheet
 import ./rates
 import ./screens
 import ./state { database }
@@ -17,7 +17,7 @@ fn add_routes(edit router: http.Router<Text>) {
   entries.add_routes(edit router)
   screens.add_routes(edit router)
   rates.add_routes(edit router)
-  pay_sheet.add_routes(edit router)
+  day_sheet.add_routes(edit router)
   router.health("/healthz", () => true)
 }
 

@@ -232,7 +232,7 @@ test "a recount that comes late, or to the wrong stand, is refused and leaves th
     expect is_refused(recount_replacing(2, 1, count: 53, replaces: 52), 409, "count_changed")
     expect screen.read_for(1m).is_empty()
     expect summary(todays_board()) == "1 Tama 52, 2 Hine 51"
-    expect pay_sheet_rows()[1..] == ["2027-03-01,1,1,Tama,52,0,52", "2027-03-01,2,2,Hine,51,0,51"]
+    expect day_sheet_rows()[1..] == ["2027-03-01,1,1,Tama,52,0,52", "2027-03-01,2,2,Hine,51,0,51"]
 
     expect recount_replacing(1, 1, count: 53, replaces: 52).status() == 204
     restart_after(:shutdown)
@@ -402,7 +402,7 @@ test "one name may have 100 streams open, which doesn't shut out another" {
   })
 }
 
-fn pay_sheet_rows() -> List<Text> {
+fn day_sheet_rows() -> List<Text> {
   reader().get("{today}/tallies.csv").body.trim_prefix("\u{feff}").lines().map(line => Text(line))
 }
 
@@ -415,7 +415,7 @@ test "the contractor's sheet has the latest counts, and a blank for a run that w
 
     _ = recount(2, 4, 46)
     _ = set_marks(2, 3)
-    expect pay_sheet_rows() == [
+    expect day_sheet_rows() == [
       "date,rank,stand,shearer,tally,penalty marks,run 1,run 2,run 4",
       "2027-03-01,1,2,Bruce,91,3,45,0,46",
       "2027-03-01,2,1,Tāne,90,0,50,,40",
@@ -615,7 +615,7 @@ test "a signed-off day refuses every entry ahead of other refusals, but not a sa
     expect recount(1, 1, 51, retrying).status() == 204
     screen = reader().stream("{today}/live")
     before = next_board(screen).body
-    tallies = pay_sheet_rows()
+    tallies = day_sheet_rows()
 
     expect sign_off().status() == 204
     expect next_board(screen).body == before
@@ -646,7 +646,7 @@ test "a signed-off day refuses every entry ahead of other refusals, but not a sa
     restart_after(:power_cut)
     expect is_refused(count_out(1, 4, 50), 409, "signed_off")
     expect todays_board().body == before and todays_rates().body == rates
-    expect pay_sheet_rows() == tallies
+    expect day_sheet_rows() == tallies
   })
 }
 

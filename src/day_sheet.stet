@@ -1,4 +1,4 @@
-// The day's tallies as CSV, from which the contractor works out pay.
+// The day's sheet: one day's tallies as CSV.
 import csv
 import error
 import time

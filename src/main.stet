@@ -9,6 +9,7 @@ import server/saved_state
 import ./access
 import ./entries
 import ./day_sheet
+import ./pay_sheet
 import ./rates
 import ./screens
 import ./state { database }
@@ -18,6 +19,7 @@ fn add_routes(edit router: http.Router<Text>) {
   screens.add_routes(edit router)
   rates.add_routes(edit router)
   day_sheet.add_routes(edit router)
+  pay_sheet.add_routes(edit router)
   router.health("/healthz", () => true)
 }
 

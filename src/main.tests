@@ -30,8 +30,8 @@ fn reader() -> TestClient {
   as_user("wall").with_header("authorization", "Bearer {reader_token}")
 }
 
-fn add_shearer(stand: Int, name: Str) -> Reply {
-  manager().post("{today}/stands", json.object().put("stand", stand).put("shearer", name).finish())
+fn add_shearer(stand: Int, name: Str, day: Str = today) -> Reply {
+  manager().post("{day}/stands", json.object().put("stand", stand).put("shearer", name).finish())
 }
 
 fn correct_name(stand: Int, name: Str) -> Reply {
@@ -120,8 +120,8 @@ test "only a manager adds a shearer" {
   })
 }
 
-fn count_out(stand: Int, run: Int, count: Int) -> Reply {
-  manager().post("{today}/stands/{stand}/runs/{run}/count", "\{\"count\":{count}}")
+fn count_out(stand: Int, run: Int, count: Int, day: Str = today) -> Reply {
+  manager().post("{day}/stands/{stand}/runs/{run}/count", "\{\"count\":{count}}")
 }
 
 fn todays_board() -> Reply { reader().get("{today}/board") }
@@ -680,6 +680,134 @@ test "a day that was saved with twin names is open, and is signed off once they'
     expect is_refused(sign_off(), 409, "name_taken")
     _ = recount(1, 1, 0)
     expect correct_name(2, "O’Neil J").status() == 204 and sign_off().status() == 204
+    expect pay_rows("2027-03-01", "2027-03-01").is_empty()
+  })
+}
+
+fn get_pay(from: Str, to: Str) -> Reply { reader().get("/pay.csv?from={from}&to={to}") }
+
+// The rows below the pay sheet's headings.
+fn pay_rows(from: Str, to: Str) -> List<Text> {
+  rows = get_pay(from, to).body.trim_prefix("\u{feff}").lines().map(line => Text(line))
+  expect rows[0] == "shearer,date,sign-off,class,rate per 100,sheep,pay,total"
+  copy rows[1..]
+}
+
+fn sign_off_first_day() {
+  count_first_day()
+  rate_first_day()
+  expect sign_off().status() == 204
+}
+
+test "the pay sheet has a row for each class and rate, and each shearer's total on his last" {
+  with_server(() => {
+    sign_off_first_day()
+    restart_after(:shutdown)
+    expect pay_rows("2027-03-01", "2027-03-01") == [
+      "Tama,2027-03-01,1,ewes,235.50,104,244.92,",
+      "Tama,2027-03-01,1,lambs,210.25,61,128.25,373.17",
+      "Hine,2027-03-01,1,ewes,235.50,99,233.15,233.15",
+    ]
+
+    sheet = manager().get("/pay.csv?from=2027-03-01&to=2027-03-02")
+    expect sheet.header("content-type") == "text/csv; charset=utf-8"
+    expect sheet.header("content-disposition").contains("pay-2027-03-01-to-2027-03-02.csv")
+    expect sheet.body.starts_with("\u{feff}shearer,") and sheet.body.ends_with(",233.15\r\n")
+  })
+}
+
+test "the pay sheet follows a shearer from day to day, once all the days are signed off" {
+  with_server(() => {
+    sign_off_first_day()
+    third = "/days/2027-03-03"
+    expect set_rate(1, "rams", 47_100, third).status() == 204
+    expect is_refused(sign_off(third), 404, "no_shearers")
+    expect pay_rows("2027-03-01", "2027-03-31").size == 3  // A day with only a rate is skipped.
+
+    for (stand, name) in [(1, "Wi"), (2, "Ana"), (3, "TAMA")] {
+      _ = add_shearer(stand, name, third)
+    }
+
+    for (stand, count) in [(1, 40), (3, 45)] { _ = count_out(stand, 1, count, third) }
+    expect is_refused_naming(get_pay("2027-03-01", "2027-03-31"), "not_signed_off", "2027-03-03")
+
+    expect sign_off(third).status() == 204
+    expect pay_rows("2027-03-01", "2027-03-31") == [
+      "Tama,2027-03-01,1,ewes,235.50,104,244.92,",
+      "Tama,2027-03-01,1,lambs,210.25,61,128.25,",
+      "Tama,2027-03-03,1,rams,471.00,45,211.95,585.12",
+      "Hine,2027-03-01,1,ewes,235.50,99,233.15,233.15",
+      "Wi,2027-03-03,1,rams,471.00,40,188.40,188.40",
+    ]
+    expect pay_rows("2027-03-02", "2027-03-03") == [
+      "Wi,2027-03-03,1,rams,471.00,40,188.40,188.40",
+      "TAMA,2027-03-03,1,rams,471.00,45,211.95,211.95",
+    ]
+    expect is_refused(get_pay("2027-03-02", "2027-03-02"), 404, "no_shearers")
+  })
+}
+
+test "the pay sheet needs two real dates, in order, that cover at most 31" {
+  with_server(() => {
+    sign_off_first_day()
+    queries = [
+      "from=2027-03-01&to=2027-04-01",
+      "from=2027-03-03&to=2027-03-01",
+      "from=2027-03-02&to=2027-03-01",
+      "from=2027-02-29&to=2027-03-01",
+      "from=0001-01-01&to=9999-12-31",
+      "from=2027-03-01&to=",
+      "from=2027-03-01",
+      "to=2027-03-01",
+      "",
+    ]
+    for query in queries {
+      expect is_refused(reader().get("/pay.csv?{query}"), 400, "bad_request")
+    }
+
+    expect pay_rows("2027-01-30", "2027-03-01").size == 3
+    expect get_pay("2028-01-30", "2028-03-01").status() == 400  // a leap year
+    expect is_refused(get_pay("9999-12-01", "9999-12-31"), 404, "no_shearers")
+  })
+}
+
+test "the pay sheet names the earliest open day, even if it has no sheep" {
+  with_server(() => {
+    sign_off_first_day()
+    for date in ["2027-03-09", "2027-02-28"] { _ = add_shearer(1, "Wi", "/days/{date}") }
+    expect is_refused_naming(get_pay("2027-02-20", "2027-03-10"), "not_signed_off", "2027-02-28")
+    expect is_refused_naming(get_pay("2027-03-01", "2027-03-10"), "not_signed_off", "2027-03-09")
+  })
+}
+
+test "a reopened day has no pay sheet, and its corrections are paid under the next number" {
+  with_server(() => {
+    sign_off_first_day()
+    expect reopen().status() == 204
+    expect is_refused_naming(get_pay("2027-03-01", "2027-03-01"), "not_signed_off", "2027-03-01")
+
+    expect recount(2, 2, 49).status() == 204 and set_rate(2, "Ewes", 24_000).status() == 204
+    expect sign_off().status() == 204
+    expect pay_rows("2027-03-01", "2027-03-01") == [
+      "Tama,2027-03-01,2,ewes,235.50,51,120.11,",
+      "Tama,2027-03-01,2,Ewes,240.00,53,127.20,",
+      "Tama,2027-03-01,2,lambs,210.25,61,128.25,375.56",
+      "Hine,2027-03-01,2,ewes,235.50,51,120.11,",
+      "Hine,2027-03-01,2,Ewes,240.00,49,117.60,237.71",
+    ]
+  })
+}
+
+test "a name or a class is guarded on the pay sheet as a name is on the day's sheet" {
+  text = each("=1+1", "@ewes", "007", `Smith, "Gun" Jack`, "ewes,=1+1", "Tāne")
+  with_server(() => {
+    _ = add_shearer(1, text)
+    _ = count_out(1, 1, 1)
+    _ = set_rate(1, text, 450)
+    _ = sign_off()
+    guarded = csv.rows(reader().get("{today}/tallies.csv").body, ',')[1][3]
+    expect csv.rows(get_pay("2027-03-01", "2027-03-01").body, ',')[1]
+      == [guarded, "2027-03-01", "1", guarded, "4.50", "1", "0.05", "0.05"]
   })
 }
 
@@ -862,6 +990,8 @@ test "every read needs a token" {
       for path in ["board", "live", "tallies.csv", "rates"] {
         expect client.get("{today}/{path}").status() == 401
       }
+
+      expect client.get("/pay.csv?from=2027-03-01&to=2027-03-01").status() == 401
     }
   })
 }

@@ -1,0 +1,83 @@
+// The pay sheet: what each shearer is owed for a range of signed-off days, as CSV.
+import csv
+import error
+import time
+import server/http { Request, Response, SignedIn }
+import server/sheets
+import server/verbs { Verbs }
+import ./pay { DatedDay, Line, Payslip, Shift }
+import ./state { State, database }
+
+const max_dates = 31
+
+pub fn add_routes(edit router: http.Router<Text>) { router.read("GET /pay.csv", download) }
+
+data Range is http.Query { from: time.Date, to: time.Date }
+
+fn download(_: SignedIn<Text>, request: Request, range: Range) -> Response {
+  if not 0 <= time.days_between(range.from, range.to) < max_dates {
+    fail error.bad_request("The range has to be 1 to {max_dates} dates, with the earlier first.")
+  }
+
+  // All the days are read at one moment, so none can be reopened between its check and its rows.
+  database.read(request, state => {
+    days = days_to_pay(state, range)
+    sheets.download("pay-{range.from}-to-{range.to}.csv", sheet_of(pay.payslips(days)))
+  })
+}
+
+fn days_to_pay(state: State, range: Range) -> List<DatedDay> {
+  days = range.from.through(range.to)
+    .map(date => DatedDay { date, day: state.day(date) })
+    .filter(dated => not dated.day.shearers.is_empty())
+  if days.is_empty() {
+    fail error.new(404, "Those days have no shearers.", code: "no_shearers")
+  }
+
+  if days.first_where(dated => not dated.day.is_signed_off) is some(open) {
+    fail error.new(409, "{spelled(open.date)} isn't signed off.", code: "not_signed_off")
+  }
+
+  days
+}
+
+// A refusal's message can hold numbers, but not a date.
+fn spelled(date: time.Date) -> error.Sentence {
+  year: error.Sentence = "{two_digits(date.year / 100)}{two_digits(date.year % 100)}"
+  "{year}-{two_digits(date.month)}-{two_digits(date.day)}"
+}
+
+fn two_digits(number: Int) -> error.Sentence { "{number / 10}{number % 10}" }
+
+fn sheet_of(slips: [Payslip]) -> csv.Writer {
+  var sheet = csv.Writer.for_people(',', [:words, :general, :general, :words])
+  sheet.write_row(["shearer", "date", "sign-off", "class", "rate per 100", "sheep", "pay", "total"])
+  for slip in slips {
+    for row in rows_of(slip) { sheet.write_row(row) }
+  }
+
+  sheet
+}
+
+fn rows_of(slip: Payslip) -> List<List<Text>> {
+  var rows = slip.shifts.flat_map(shift => shift.lines.map(line => row_of(slip, shift, line)))
+  rows[rows.size - 1][7] = dollars(slip.cents)
+  rows
+}
+
+fn row_of(slip: Payslip, shift: Shift, line: Line) -> List<Text> {
+  [
+    slip.shearer,
+    "{shift.date}",
+    "{shift.sign_off}",
+    line.class,
+    dollars(line.cents_per_100),
+    "{line.sheep}",
+    dollars(line.cents),
+    "",
+  ]
+}
+
+type Dollars = Decimal(2)
+
+fn dollars(cents: Int) -> Text { "{Dollars.units(cents)}" }

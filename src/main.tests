@@ -957,6 +957,93 @@ fn retried_recount(count: Int, replaces: Int) -> Reply {
   recount_replacing(1, 1, count, replaces, manager().with_header("idempotency-key", "to-{count}"))
 }
 
+test "counts that race a sign-off are either refused or paid" {
+  set_time_limit(2m)
+  with_server(() => {
+    day = "/days/2027-04-01"
+    _ = add_shearer(1, "Tama", day)
+    for run in 1..=16 { _ = set_rate(run, "=ewes", 10_000, day) }
+    _ = count_out(1, 1, 10, day)
+    (counts, signed) = simulate(
+      only: [],
+      () => tasks.all(
+        () => tasks.map_index(15, i => count_out(1, 2 + i, 10, day)),
+        () => sign_off(day),
+      ),
+    )
+
+    expect signed.status() == 204
+    expect counts.all(reply => reply.status() == 204 or is_refused(reply, 409, "signed_off"))
+    sheep = 10 + 10 * counts.count(reply => reply.status() == 204)
+    expect csv.rows(get_pay("2027-04-01", "2027-04-01").body, ',')[1..]
+      == [["Tama", "2027-04-01", "1", "'=ewes", "100.00", "{sheep}", "{sheep}.00", "{sheep}.00"]]
+  })
+}
+
+test "a count with no rate and a sign-off that race aren't both saved" {
+  with_server(() => {
+    _ = add_shearer(1, "Tama")
+    (counted, signed) =
+      simulate(only: [], () => tasks.all(() => count_out(1, 1, 50), () => sign_off()))
+    if counted.status() == 204 {
+      expect is_refused(signed, 409, "rate_missing")
+    } else {
+      expect is_refused(counted, 409, "signed_off") and signed.status() == 204
+    }
+  })
+}
+
+// Tama has 50 sheep in run 1, at a dollar each.
+fn count_fifty_dollars() {
+  _ = add_shearer(1, "Tama")
+  _ = count_out(1, 1, 50)
+  _ = set_rate(1, "ewes", 10_000)
+}
+
+test "a pay sheet that races a correction shows each sign-off with its own counts" {
+  with_server(() => {
+    count_fifty_dollars()
+    _ = sign_off()
+    (sheets, statuses) = simulate(
+      only: [],
+      () => tasks.all(
+        () => List.filled_by(4, _ => get_pay("2027-03-01", "2027-03-01")),
+        () => [reopen().status(), recount(1, 1, 51).status(), sign_off().status()],
+      ),
+    )
+
+    expect statuses == [204, 204, 204]
+    for sheet in sheets {
+      expect is_refused(sheet, 409, "not_signed_off")
+        or sheet.body.ends_with("total\r\nTama,2027-03-01,1,ewes,100.00,50,50.00,50.00\r\n")
+        or sheet.body.ends_with("total\r\nTama,2027-03-01,2,ewes,100.00,51,51.00,51.00\r\n")
+    }
+  })
+}
+
+test "whatever fails, a confirmed sign-off is kept, is numbered once and lets no count in after" {
+  with_server(() => {
+    count_fifty_dollars()
+    signing = manager().with_header("idempotency-key", "sign-off")
+    (signed, recounted) =
+      simulate(() => tasks.all(() => sign_off(client: signing), () => retried("1/recount", 51)))
+
+    if signed.end is :status(204) { expect todays_rates().json_at("signed_off") == "true" }
+    expect sign_off(client: signing).status() == 204
+
+    retry = retried("1/recount", 51)
+    if recounted.end is :status(204) or retry.status() == 204 {
+      expect retry.status() == 204
+      expect pay_rows("2027-03-01", "2027-03-01")
+        == ["Tama,2027-03-01,1,ewes,100.00,51,51.00,51.00"]
+    } else {
+      expect is_refused(retry, 409, "signed_off")
+      expect pay_rows("2027-03-01", "2027-03-01")
+        == ["Tama,2027-03-01,1,ewes,100.00,50,50.00,50.00"]
+    }
+  })
+}
+
 // Everyone shares the one shed, so the library's "customers" are just its two roles.
 fn set_up_shed(name: Str) -> Customer {
   stand = todays_board().int_at("places.size") + 1

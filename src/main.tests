@@ -1124,6 +1124,14 @@ table Spelling | text: Str       | person: Int {
   bare_oneil   | "ONeil"         | 7
 }
 
+// Rates at which one to six sheep come to whole cents, halves and quarters.
+table Price | cents_per_100: Int {
+  nothing   | 0
+  quarter   | 25
+  ordinary  | 23_550
+}
+
+// The last three are for the whole day, whichever stand they're drawn with.
 type Action =
   | added(Spelling)
   | renamed(Spelling)
@@ -1131,11 +1139,15 @@ type Action =
   | counted(run: Few, count: Little)
   | recounted(run: Few, count: Little, replaces: Little?)
   | marked(Little)
+  | rated(run: Few, class: Spelling, price: Price)
+  | signed_off
+  | reopened
 
 data Entry { day: ShedDay, stand: Few, action: Action }
 
 fn send(entry: Entry, client: TestClient = manager()) -> Reply {
-  stands = "/days/{entry.day.date}/stands"
+  day = "/days/{entry.day.date}"
+  stands = "{day}/stands"
   stand = "{stands}/{entry.stand}"
   match entry.action {
     :added(name) => client.post(
@@ -1150,6 +1162,9 @@ fn send(entry: Entry, client: TestClient = manager()) -> Reply {
       client.post("{stand}/runs/{run}/recount", "\{\"count\":{count}{naming}}")
     }
     :marked(marks) => client.put("{stand}/penalty-marks", "\{\"penalty_marks\":{marks}}")
+    :rated(run, class, price) => set_rate(run, class.text, price.cents_per_100, day, client)
+    :signed_off => sign_off(day, client)
+    :reopened => client.delete("{day}/sign-off")
   }
 }
 
@@ -1194,12 +1209,38 @@ fn Model.tally(self, day: ShedDay, stand: Int) -> Int {
   [1, 2, 3].sum(run => @count(day, stand, run) else 0)
 }
 
+fn Model.rate(self, day: ShedDay, run: Int) -> (Spelling, Price)? {
+  for entry in reverse @accepted {
+    if entry.day == day and entry.action is :rated(of, class, price) and of == run {
+      return (class, price)
+    }
+  }
+
+  none
+}
+
+fn Model.sign_offs(self, day: ShedDay) -> Int {
+  @accepted.count(entry => entry.day == day and entry.action is :signed_off)
+}
+
+fn Model.is_signed_off(self, day: ShedDay) -> Bool {
+  @accepted.last_where(entry => entry.day == day)?.action is some(:signed_off)
+}
+
+fn Model.has_shearers(self, day: ShedDay) -> Bool {
+  [1, 2, 3].any(stand => @name(day, stand) is not none)
+}
+
+fn Model.shore(self, day: ShedDay, stand: Int, run: Int) -> Int { @count(day, stand, run) else 0 }
+
 // The status and the error code with which an entry should be refused.
 fn Model.refusal(self, entry: Entry) -> (Int, Text)? {
   Entry { day, stand, action } = entry
   is_taken = @name(day, stand) is not none
+  if action is not :reopened and @is_signed_off(day) { return (409, "signed_off") }
   if action is :added(_) and is_taken { return (409, "stand_taken") }
-  if action is not :added(_) and not is_taken { return (404, "empty_stand") }
+  needs_shearer = action is not :added(_) | :rated(_, _, _) | :signed_off | :reopened
+  if needs_shearer and not is_taken { return (404, "empty_stand") }
 
   match action {
     :added(name) | :renamed(name) => {
@@ -1213,7 +1254,15 @@ fn Model.refusal(self, entry: Entry) -> (Int, Text)? {
       latest = @count(day, stand, run) else return (409, "not_counted")
       if replaces is some(named) and named != latest { return (409, "count_changed") }
     }
-    :marked(_) => {}
+    :marked(_) | :rated(_, _, _) => {}
+    :signed_off => {
+      if not @has_shearers(day) { return (404, "no_shearers") }
+      for run in 1..=3 {
+        has_sheep = [1, 2, 3].any(each => @shore(day, each, run) > 0)
+        if has_sheep and @rate(day, run) is none { return (409, "rate_missing") }
+      }
+    }
+    :reopened => if not @is_signed_off(day) { return (409, "not_signed_off") }
   }
 
   none
@@ -1279,8 +1328,92 @@ fn Model.sheet(self, day: ShedDay) -> List<List<Text>> {
   rows
 }
 
+data ModelRate { run: Int, class: Text, cents_per_100: Int }
+data ModelRates is json.Json { signed_off: Bool, sign_offs: Int, rates: List<ModelRate> }
+
+fn Model.rates(self, day: ShedDay) -> ModelRates {
+  rates = [1, 2, 3].filter_map(run => {
+    (class, price) = try @rate(day, run)
+    ModelRate { run, class: class.text, cents_per_100: price.cents_per_100 }
+  })
+
+  ModelRates { signed_off: @is_signed_off(day), sign_offs: @sign_offs(day), rates }
+}
+
+// One sheep, with all that the pay sheet says of it.
+data Sheep { day: ShedDay, shearer: Spelling, class: Spelling, price: Price }
+
+// Every sheep, by date, then stand, then run.
+fn Model.flock(self, days: [ShedDay]) -> List<Sheep> {
+  var flock = List<Sheep>()
+  for day in days {
+    for stand in 1..=3 {
+      for run in 1..=3 {
+        for _ in 0..@shore(day, stand, run) {
+          shearer = @name(day, stand) else panic("a stand with sheep has a shearer")
+          (class, price) = @rate(day, run) else panic("a signed-off sheep has a rate")
+          flock.push(Sheep { day, shearer, class, price })
+        }
+      }
+    }
+  }
+
+  flock
+}
+
+fn Sheep.shares_row_with(self, other: Sheep) -> Bool {
+  @day == other.day and @class.person == other.class.person and @price == other.price
+}
+
+fn money(cents: Int) -> Text { "{cents / 100}.{(cents % 100).zero_pad(2)}" }
+
+// It takes sheep out of the flock, a shearer at a time and then a row at a time.
+fn Model.pay_rows(self, days: [ShedDay]) -> List<List<Text>> {
+  var flock = @flock(days), rows = List<List<Text>>()
+  while flock.first()?.shearer is some(shearer) {
+    var his = flock.filter(each => each.shearer.person == shearer.person), total = 0
+    flock.retain(each => each.shearer.person != shearer.person)
+    while his.first() is some(first) {
+      sheep = his.count(each => each.shares_row_with(first))
+      his.retain(each => not each.shares_row_with(first))
+      exact = sheep * first.price.cents_per_100
+      pay = exact / 100 + (if exact % 100 >= 50 { 1 } else { 0 })
+      total += pay
+      rows.push([
+        shearer.text,
+        first.day.date,
+        "{@sign_offs(first.day)}",
+        first.class.text,
+        money(first.price.cents_per_100),
+        "{sheep}",
+        money(pay),
+        if his.is_empty() { money(total) } else { "" },
+      ])
+    }
+  }
+
+  rows
+}
+
+fn expect_pay_matches(model: Model, days: [ShedDay]) {
+  sheet = get_pay(days[0].date, days[days.size - 1].date)
+  worked = days.filter(day => model.has_shearers(day))
+  if worked.is_empty() {
+    expect is_refused(sheet, 404, "no_shearers")
+  } else if worked.first_where(day => not model.is_signed_off(day)) is some(open) {
+    expect is_refused_naming(sheet, "not_signed_off", open.date)
+  } else {
+    expect csv.rows(sheet.body, ',')[1..] == model.pay_rows(days)
+  }
+}
+
 fn expect_days_match(model: Model) {
+  expect_pay_matches(model, ShedDay.all)
   for day in ShedDay.all {
+    expect_pay_matches(model, [day])
+    rates = reader().get("/days/{day.date}/rates")
+    expect json.decode_strict<ModelRates>(rates.body) == model.rates(day)
+
     expected = model.board(day)
     expect json.decode_strict<ModelBoard>(reader().get("/days/{day.date}/board").body) == expected
 
@@ -1361,21 +1494,50 @@ test "the screens and the sheets agree with a plain model after any entries and 
 test "they agree with it over two long days" (seed: u64) {
   set_time_limit(5m)
   var rng = random.new(seed)
-  compare_with_model(List.filled_by(100, _ => drawn_step(edit rng)))
+  compare_with_model(List.filled_by(140, _ => drawn_step(edit rng)))
+}
+
+// Drawn steps seldom leave both days signed off, with a sheep for most stands and runs.
+test "they agree with it when two full days are signed off" (seed: u64) {
+  set_time_limit(5m)
+  var rng = random.new(seed), steps = List<Step>()
+  names = List.filled_by(4, _ => Spelling.all[rng.below(Spelling.all.size)])
+  for day in ShedDay.all {
+    var entries = List<(Few, Action)>()
+    for stand in [3, 1, 2] {
+      entries.push((stand, :added(names[rng.below(4)])))
+      for run in [2, 3, 1] { entries.push((stand, :counted(run, rng.below(3)))) }
+    }
+
+    for run in 1..=3 { entries.push((1, drawn_rate(edit rng, run))) }
+    entries.push((1, :signed_off))
+    for (stand, action) in entries { steps.push(Step { entry: Entry { day, stand, action } }) }
+  }
+
+  compare_with_model(steps)
+}
+
+// Two of the three classes are the same, so runs often share a row.
+fn drawn_rate(edit rng: random.Rng, run: Few) -> Action {
+  classes: List<Spelling> = [:tane, :split_tane, :jack]
+  :rated(run, classes[rng.below(3)], Price.all[rng.below(3)])
 }
 
 fn drawn_step(edit rng: random.Rng) -> Step {
   name = Spelling.all[rng.below(Spelling.all.size)]
   run = 1 + rng.below(3)
   number = rng.below(3)
-  action: Action = match rng.below(12) {
+  action: Action = match rng.below(17) {
     0..=1 => :added(name)
     2 => :renamed(name)
     3 => :taken_off
     4..=5 => :counted(run, number)
     6..=7 => :recounted(run, number, none)
     8..=9 => :recounted(run, number, rng.below(3))
-    else => :marked(number)
+    10..=11 => :marked(number)
+    12..=13 => drawn_rate(edit rng, run)
+    14 => :signed_off
+    else => :reopened
   }
 
   Step {
@@ -1393,7 +1555,7 @@ test "retrying a saved entry of any kind changes nothing, however late" (
 ) {
   set_time_limit(5m)
   var rng = random.new(seed)
-  entries = List.filled_by(40, _ => drawn_step(edit rng).entry)
+  entries = List.filled_by(56, _ => drawn_step(edit rng).entry)
   with_server(() => {
     var model = Model {}, saved = List<(Entry, TestClient)>()
     for i, entry in entries {

@@ -61,3 +61,36 @@ test "a shearer is known by his name and not his stand, and each of his days is 
     "Hine: 5 ewes 3 = 3",
   ]
 }
+
+table Worker   | name: Name | person: Int {
+  tama         | "Tama"     | 0
+  loud_tama    | " TAMA"    | 0
+  hine         | "Hine"     | 1
+  oneil        | "O'Neil"   | 2
+  phoned_oneil | "o’neil"   | 2
+}
+
+data DrawnDay { rates: [(Bool, CentsPer100); 3], shearers: List<(Worker, [Count; 3])> }
+
+fn DrawnDay.on(self, day_of_month: Int) -> DatedDay {
+  var shearers: List<(Stand, Name, List<Count>)> = [(100, "Idle", [])], seen = Set<Int>()
+  for (worker, counts) in @shearers {
+    if seen.add(worker.person) { shearers.push((seen.size, worker.name, copy counts[..])) }
+  }
+
+  rates: List<(Name, CentsPer100)> =
+    @rates.map(((is_ewes, cents)) => (if is_ewes { "ewes" } else { "rams" }, cents))
+  march(day_of_month, rates, shearers)
+}
+
+fn total_of(name: Str, days: [DatedDay]) -> Int {
+  payslips(days).filter(slip => names.key(slip.shearer) == names.key(name)).sum(slip => slip.cents)
+}
+
+test "splitting a range changes nobody's pay" (drawn: [DrawnDay; 4], worker: Worker) {
+  days = List.filled_by(4, i => drawn[i].on(i + 1))
+  for at in 0..=4 {
+    expect total_of(worker.name, days)
+      == total_of(worker.name, days[..at]) + total_of(worker.name, days[at..])
+  }
+}

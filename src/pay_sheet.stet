@@ -10,7 +10,10 @@ import ./state { State, database }
 
 const max_dates = 31
 
-pub fn add_routes(edit router: http.Router<Text>) { router.read("GET /pay.csv", download) }
+pub fn add_routes(edit router: http.Router<Text>) {
+  // The largest sheet that the limits allow is over 130 MB, and making it takes a few times that.
+  router.with(http.Options { memory: 1 << 30 }, group => group.read("GET /pay.csv", download))
+}
 
 data Range is http.Query { from: time.Date, to: time.Date }
 

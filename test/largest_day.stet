@@ -1,5 +1,5 @@
 // Enters the largest day that the limits allow into the built server, kills it, and checks the
-// board and the contractor's sheet after a restart.
+// board, the day's sheet and the pay sheet after a restart.
 import csv
 import exec
 import json { Json }
@@ -9,14 +9,15 @@ import web
 data Place is Json, csv.Csv { stand: Int, tally: Int }
 data Board is Json { places: List<Place> }
 
-const stands = 100
-const runs = 50
+pub const stands = 100
+pub const runs = 50
 const largest_count = 100_000
+const largest_rate = 1_000_000
 const token = "the-managers-long-token"
 const day = "2027-03-01"
 
 // Starts the server, and waits until it says that it's ready.
-fn start() -> exec.Child {
+pub fn start() -> exec.Child {
   program = settings.program("PROGRAM") else panic("PROGRAM isn't set")
   options = exec.Start {
     output: :pipe,
@@ -34,22 +35,45 @@ fn start() -> exec.Child {
 
 fn enter(api: web.Client, path: Url, body: Str) { _ = api.post(path, :json(body)) }
 
-fn main() {
+pub fn connect() -> web.Client {
   url = settings.url("URL") else panic("URL isn't set")
-  api = web.Client { site: web.site(url), auth: web.bearer_from_secret(token, url) }
-  var server = start()
+  web.Client { site: web.site(url), auth: web.bearer_from_secret(token, url) }
+}
 
+pub fn longest_name(number: Int) -> Text { "🐑".repeat(97) + number.zero_pad(3) }
+
+// Each run has a class of its own, so each count has a row on the pay sheet.
+pub fn fill_day(api: web.Client, date: Str) {
   for stand in 1..=stands {
-    name = "🐑".repeat(97) + stand.zero_pad(3)
-    enter(
-      api,
-      "/days/{day}/stands",
-      json.object().put("stand", stand).put("shearer", name).finish(),
-    )
+    shearer = json.object().put("stand", stand).put("shearer", longest_name(stand)).finish()
+    enter(api, "/days/{date}/stands", shearer)
     for run in 1..=runs {
-      enter(api, "/days/{day}/stands/{stand}/runs/{run}/count", "\{\"count\":{largest_count}}")
+      enter(api, "/days/{date}/stands/{stand}/runs/{run}/count", "\{\"count\":{largest_count}}")
     }
   }
+
+  for run in 1..=runs {
+    rate = json.object().put("class", longest_name(run)).put("cents_per_100", largest_rate).finish()
+    _ = api.request("/days/{date}/runs/{run}/rate", web.Request {
+      method: "PUT",
+      body: :json(rate),
+    })
+  }
+}
+
+pub fn sign_off(api: web.Client, date: Str) {
+  _ = api.request("/days/{date}/sign-off", web.Request { method: "POST" })
+}
+
+// A row for one run of a filled day.
+pub fn pay_row(date: Str, stand: Int, run: Int, total: Str) -> Text {
+  "{longest_name(stand)},{date},1,{longest_name(run)},10000.00,100000,10000000.00,{total}"
+}
+
+fn main() {
+  api = connect()
+  var server = start()
+  fill_day(api, day)
 
   // All are tied, until a recount takes stand 1 from first to last.
   enter(api, "/days/{day}/stands/1/runs/1/recount", "\{\"count\":0,\"replaces\":{largest_count}}")
@@ -57,11 +81,23 @@ fn main() {
     List.filled_by(stands - 1, i => Place { stand: i + 2, tally: runs * largest_count })
   expected.push(Place { stand: 1, tally: (runs - 1) * largest_count })
 
+  sign_off(api, day)
   _ = exec.stop(server, :kill, 0s)
   server = start()
   if api.get_json<Board>("/days/{day}/board").places != expected { panic("the board is wrong") }
 
   sheet = api.get("/days/{day}/tallies.csv").body.utf8() else panic("the sheet isn't text")
   if csv.decode<Place>(sheet, ',') != expected { panic("the sheet is wrong") }
+
+  var pay_rows = List<Text>()
+  for stand in 1..=stands {
+    (first_run, total) = if stand == 1 { (2, "490000000.00") } else { (1, "500000000.00") }
+    for run in first_run..=runs {
+      pay_rows.push(pay_row(day, stand, run, if run == runs { total } else { "" }))
+    }
+  }
+
+  pay = api.get("/pay.csv?from={day}&to={day}").body.utf8() else panic("the pay sheet isn't text")
+  if pay.lines()[1..].map(line => Text(line)) != pay_rows { panic("the pay sheet is wrong") }
   if exec.stop(server, :term, 10s) is not :exited(0) { panic("the server didn't stop cleanly") }
 }

@@ -83,14 +83,14 @@ fn DrawnDay.on(self, day_of_month: Int) -> DatedDay {
   march(day_of_month, rates, shearers)
 }
 
-fn total_of(name: Str, days: [DatedDay]) -> Int {
+fn pay_of(name: Str, days: [DatedDay]) -> Int {
   payslips(days).filter(slip => names.key(slip.shearer) == names.key(name)).sum(slip => slip.cents)
 }
 
 test "splitting a range changes nobody's pay" (drawn: [DrawnDay; 4], worker: Worker) {
   days = List.filled_by(4, i => drawn[i].on(i + 1))
   for at in 0..=4 {
-    expect total_of(worker.name, days)
-      == total_of(worker.name, days[..at]) + total_of(worker.name, days[at..])
+    expect pay_of(worker.name, days)
+      == pay_of(worker.name, days[..at]) + pay_of(worker.name, days[at..])
   }
 }

@@ -24,12 +24,33 @@ fn download(_: SignedIn<Text>, request: Request, range: Range) -> Response {
 
   // All the days are read at one moment, so none can be reopened between its check and its rows.
   database.read(request, state => {
+    claim before sheet_of(slips) { identical(slips, pay.payslips(days_to_pay(state, range))) }
+    claim if succeeds { sheet_of called }
+
     days = days_to_pay(state, range)
     sheets.download("pay-{range.from}-to-{range.to}.csv", sheet_of(pay.payslips(days)))
   })
 }
 
 fn days_to_pay(state: State, range: Range) -> List<DatedDay> {
+  // It gives each day in the range that has shearers, once, and only if they're all signed off.
+  claim succeeds
+    == ((any date: time.Date { is_worked(state, range, date) }) and every date: time.Date {
+      if is_worked(state, range, date) { state.day(date).is_signed_off }
+    })
+
+  claim if succeeds {
+    pay.are_in_order(result)
+      and (every dated in result {
+        is_worked(state, range, dated.date) and identical(dated.day, state.day(dated.date))
+      })
+      and every date: time.Date {
+        if is_worked(state, range, date) {
+          any dated in result { dated.date == date }
+        }
+      }
+  }
+
   days = range.from.through(range.to)
     .map(date => DatedDay { date, day: state.day(date) })
     .filter(dated => not dated.day.shearers.is_empty())
@@ -42,6 +63,10 @@ fn days_to_pay(state: State, range: Range) -> List<DatedDay> {
   }
 
   days
+}
+
+spec fn is_worked(state: State, range: Range, date: time.Date) -> Bool {
+  range.from <= date <= range.to and not state.day(date).shearers.is_empty()
 }
 
 // A refusal's message can hold numbers, but not a date.

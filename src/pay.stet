@@ -119,7 +119,6 @@ pub proof fn splitting_changes_no_total(days: [DatedDay], at: Int, person: Text)
   total_is_earned(person, payslips(days[..at]), shifts_in(days[..at]))
   total_is_earned(person, payslips(days[at..]), shifts_in(days[at..]))
   prove identical(days, days[..at] + days[at..])
-  flat_map_join(days[..at], days[at..], dated => shifts_on(dated.date, dated.day))
   prove identical(shifts_in(days), shifts_in(days[..at]) + shifts_in(days[at..]))
 }
 
@@ -238,6 +237,7 @@ spec fn is_shorn_by(each: RunCount, shearer: Shearer) -> Bool {
   each.count > 0 and shearer.counts.get(each.run) == each.count
 }
 
+// The lines are in order of their lowest runs, since `group_by` keeps the order that it's given.
 fn lines_of(shearer: Shearer, day: Day, kinds: Map<Run, Kind>) -> List<Line> {
   from day
   proved require are_kinds_on(kinds, day)
@@ -245,41 +245,24 @@ fn lines_of(shearer: Shearer, day: Day, kinds: Map<Run, Kind>) -> List<Line> {
 
   shorn = runs_with_sheep(shearer)
   groups = shorn.group_by(each => kinds.get(each.run))
-  proof sum_by_groups(shorn, each => kinds.get(each.run), groups, each => Int(each.count))
   lines = groups.map((_, runs) => Line(runs, day))
-  prove every i, line in lines { line.runs == groups.entry_list()[i].value }
-  prove every i, line in lines {
-    line.sheep == groups.entry_list()[i].value.sum(each => each.count)
-  }
 
-  prove lines.map(line => line.sheep)
-    == groups.entry_list().map(entry => entry.value.sum(each => each.count))
-  prove lines.map(line => line.sheep).sum()
-    == groups.entry_list().map(entry => entry.value.sum(each => each.count)).sum()
-  prove lines.sum(line => line.sheep)
-    == groups.entry_list().sum(entry => entry.value.sum(each => each.count))
-  prove groups.entry_list().sum(entry => entry.value.sum(each => Int(each.count)))
-    == shorn.sum(each => Int(each.count))
-  prove groups.entry_list().sum(entry => entry.value.sum(each => each.count))
-    == shorn.sum(each => each.count)
+  // Each line is one group, so the lines add up as the groups do.
+  spec entries = groups.entry_list()
+  proof sum_by_groups(shorn, each => kinds.get(each.run), groups, each => each.count)
+  prove every i, line in lines { line.runs == entries[i].value }
   prove lines.sum(line => line.sheep) == shorn.sum(each => each.count)
+
+  // A group's runs are all of its kind, and so is its line.
   prove every kind, runs in groups {
     every each in runs { shorn.has(each) and kinds.get(each.run) == kind }
   }
 
-  prove every line in lines {
-    every each in line.runs { is_shorn_by(each, shearer) }
-  }
-
   prove every line in lines { line.pays_for_its_runs(day) }
   prove every i, line in lines {
-    groups.entry_list()[i].key is some(kind)
+    entries[i].key is some(kind)
       and kind.cents_per_100 == line.cents_per_100
       and kind.class_key == names.key(line.class)
-  }
-
-  prove every each in shorn {
-    any _, runs in groups { runs.has(each) }
   }
 
   prove every each in shorn {
@@ -313,7 +296,7 @@ spec fn Line.pays_for_its_runs(self, day: Day) -> Bool {
     })
 }
 
-// The runs have to be of one kind.
+// The runs have to be of one kind. The first gives the class's spelling.
 fn Line.new(runs: [RunCount], day: Day) -> Line {
   from day
   claim result.runs == runs and result.sheep == runs.sum(each => each.count)

@@ -1,6 +1,6 @@
 # Shearing Shed Tally Board
 
-An HTTP service for a shearing shed. The manager enters what's counted out of each stand's pen after each run, screens follow the ranked board live, and the contractor downloads the day's tallies for pay.
+An HTTP service for a shearing shed. The manager enters what's counted out of each stand's pen after each run, screens follow the ranked board live, and the contractor downloads the pay for a job once its days are signed off.
 
 ## Running it
 Managers enter counts, and readers (the screens and the contractor) only look. Each setting is a comma-separated list of `name:token`. Use long random tokens in place of these.
@@ -8,7 +8,7 @@ Managers enter counts, and readers (the screens and the contractor) only look. E
     stet build
     MANAGER_TOKENS=mere:example-manager-token READER_TOKENS=wall:example-reader-token tmp/main
 
-It listens on `HOST` and `PORT` (127.0.0.1:8080), and saves its data in the folder `DATA` (data/). In another terminal:
+It listens on `HOST` and `PORT` (127.0.0.1:8080), and saves its data in the folder `DATA` (data/). A release from before sign-offs can't read the data that this one saves. In another terminal:
 
     day=127.0.0.1:8080/days/2027-03-01
     manager='Authorization: Bearer example-manager-token'
@@ -24,8 +24,29 @@ The board is then:
 
     {"date":"2027-03-01","places":[{"rank":1,"stand":1,"shearer":"Tama","tally":53,"penalty_marks":0,"runs":[{"run":1,"count":53}]}]}
 
+## From rates to pay
+The manager sets what each run pays per 100 sheep, and signs the day off. The contractor then downloads the pay sheet for the job's dates:
+
+    curl -H "$manager" $day/stands/1/runs/2/count --json '{"count": 61}'
+    curl -H "$manager" -X PUT $day/runs/1/rate --json '{"class": "ewes", "cents_per_100": 23550}'
+    curl -H "$manager" -X PUT $day/runs/2/rate --json '{"class": "lambs", "cents_per_100": 21025}'
+    curl -H "$manager" -X POST $day/sign-off
+    curl -H "$reader" '127.0.0.1:8080/pay.csv?from=2027-03-01&to=2027-03-05'
+
+It is:
+
+    shearer,date,sign-off,class,rate per 100,sheep,pay,total
+    Tama,2027-03-01,1,ewes,235.50,53,124.82,
+    Tama,2027-03-01,1,lambs,210.25,61,128.25,253.07
+
+To correct a day, reopen it and then sign it off again. Its rows then have sign-off 2, which tells the contractor that it may have changed since he paid it.
+
+    curl -H "$manager" -X DELETE $day/sign-off
+    curl -H "$manager" $day/stands/1/runs/2/recount --json '{"count": 62, "replaces": 61}'
+    curl -H "$manager" -X POST $day/sign-off
+
 ## Routes
-Each path begins with `/days/DATE`. Only a manager may use the first six, which answer 204 once the entry is saved.
+Each path in this table begins with `/days/DATE`. Only a manager may use the first nine, which answer 204 once the entry is saved.
 
 | Route | Body | What it does |
 |-|-|-|
@@ -35,41 +56,68 @@ Each path begins with `/days/DATE`. Only a manager may use the first six, which 
 | `POST /stands/N/runs/R/count` | `{"count": 52}` | Enters a run's first count |
 | `POST /stands/N/runs/R/recount` | `{"count": 53, "replaces": 52}` | Replaces the run's count, if that's still 52 |
 | `PUT /stands/N/penalty-marks` | `{"penalty_marks": 2}` | Sets his total of marks for the day |
+| `PUT /runs/R/rate` | `{"class": "ewes", "cents_per_100": 23550}` | Sets or replaces what that run pays, on every stand |
+| `POST /sign-off` | | Closes the day, under its next sign-off number |
+| `DELETE /sign-off` | | Reopens it, or gets 409 `not_signed_off` if it's open |
 | `GET /board` | | The board, in ranking order |
 | `GET /live` | | Server-sent events named `changed`: one at once, and another after each entry. A screen reads `/board` at each |
-| `GET /tallies.csv` | | The board as CSV, with a column for each run |
+| `GET /tallies.csv` | | The day's sheet: the board as CSV, with a column for each run |
+| `GET /rates` | | `{"signed_off": false, "sign_offs": 0, "rates": [{"run": 1, "class": "ewes", "cents_per_100": 23550}]}`, in order of run |
 
-Stands go from 1 to 100, runs from 1 to 50, and counts and marks from 0 to 100,000. A refusal looks like `{"error":"already_counted","message":"…"}`. `GET /healthz` needs no token.
+Stands go from 1 to 100, runs from 1 to 50, counts and marks from 0 to 100,000, and rates from 0 to 1,000,000 cents. A refusal looks like `{"error":"already_counted","message":"…"}`. `GET /healthz` needs no token.
 
-A name can be on only one stand in a day, and is shown as typed. When names are compared, these five count as one character: ' (U+0027), ‘ (U+2018), ’ (U+2019), ʻ (U+02BB) and ʼ (U+02BC). So "O’Neil" gets 409 `name_taken` if "O'Neil" is on another stand, but "ONeil" doesn't. Other letters that look alike, such as a Latin and a Cyrillic T, stay different.
+A name can be on only one stand in a day, and is shown as typed. When names are compared, these five count as one character: ' (U+0027), ‘ (U+2018), ’ (U+2019), ʻ (U+02BB) and ʼ (U+02BC). So "O’Neil" gets 409 `name_taken` if "O'Neil" is on another stand, but "ONeil" doesn't. Other letters that look alike, such as a Latin and a Cyrillic T, stay different. A class is checked and compared as a name is.
 
 A recount should name the disputed count in `replaces`, a whole number from 0 to 100,000, which may equal `count`. It's saved only if that's the run's latest count at that moment. Otherwise it gets 409 `count_changed` and changes nothing, though `empty_stand` and `not_counted` come first. Any other value but null gets 400, and a first count doesn't take `replaces`. The check has two limits:
 - A recount that leaves `replaces` out, or gives null, replaces whatever count is there.
 - Only the numbers are compared. A run that has gone from 50 to 52 and back to 50 matches 50, and so does the wrong stand, run or date if its count is 50 too.
 
-A client that retries should give each entry a new `Idempotency-Key` header, and send the same one on every try. Once the entry has been saved, a retry gets 204 and changes nothing, however late it comes, even if the count that it named is gone. But if no earlier try was saved, the retry counts as a new entry, and can replace a newer name, total of marks or, without `replaces`, count. So get an answer to one such entry before sending the next for that stand.
+A client that retries should give each entry a new `Idempotency-Key` header, and send the same one on every try. Once the entry has been saved, a retry gets 204 and changes nothing, however late it comes, even if the count that it named is gone. But if no earlier try was saved, the retry counts as a new entry, and can replace a newer name, rate, total of marks or, without `replaces`, count, or can sign off or reopen the day. So get an answer to one such entry before sending the next for that stand, run or day.
+
+A sign-off's refusals, in order, are 404 `no_shearers`, 409 `name_taken` if old data has one name on two stands, and 409 `rate_missing`, which names the lowest run that has sheep but no rate. While a day is signed off, every well-formed entry but reopening gets 409 `signed_off`.
+
+## The pay sheet
+`GET /pay.csv?from=DATE&to=DATE` covers both dates and those between, and any token may read it.
+- A shearer is the same person on every day where his name compares the same. Shearers are ordered by their first date with sheep, then by their stand that day, and are spelled as on that day.
+- He has a row for each date, class and rate at which he shore sheep. His rows are ordered by date, then by the lowest run with any of that row's sheep, which also gives the class's spelling.
+- `pay` is the row's sheep times the rate, divided by 100, and rounded once to the nearest cent, with a half going up. `total` is the sum of his rows' pay, and is on his last row.
+
+A missing or bad date, `to` before `from`, or more than 31 dates gets 400. Days with no shearers are skipped, and if that's all of them it's 404 `no_shearers`. If any other day is open, it's 409 `not_signed_off`, which names the earliest.
 
 ## What's proved, and what's tested
-**Proved, of each kind of entry** (src/tally.stet):
+**Proved, of each kind of entry,** on an open day unless it's a reopening (src/tally.stet):
 - A count is accepted just when its stand has a shearer and its run has no count yet, and a recount just when the run has one and the recount names that count or none. A recount replaces that count and adds nothing.
 - When a recount names a count, its route replaces no other number, on any stand or run. That's judged against the day as it is at the moment of saving (src/entries.stet).
 - A shearer is added just when his stand is empty and his name is on no other, and he starts with no counts or marks. A name is corrected just when its stand has a shearer and the name is on no other.
 - Marks are set just when the stand has a shearer, and he's taken off just when his tally is 0.
-- An entry changes only the count, name, marks or stand that it names, and one that's refused changes nothing.
+- A rate is set to just what was given.
+- A day is signed off just when it has a shearer, no name on two stands and a rate for each run with sheep. The refusals come in that order, and the run that's given is the lowest. It's reopened just when it's signed off.
+- An entry changes only the count, name, marks, stand, rate or sign-off that it names, and one that's refused changes nothing.
 
-**Proved, of the board and the contractor's sheet** (src/board.stet, src/day_sheet.stet):
+**Proved, of the board and the day's sheet** (src/board.stet, src/day_sheet.stet):
 - The board has each stand's shearer exactly once and nobody else, with his stored name and marks, ranked from 1 by higher tally, then fewer penalty marks, then lower stand.
 - Beside him are just his stored counts, each once and under its own run, in order of run. His tally is their sum.
 - The sheet is made from the board of the date that was asked for. It has a row for each place, in order, and a column for each run in which anyone was counted. Each cell has the board's value for its heading, and a run's cell is blank only if he has no count for it.
+
+**Proved, of the rates and the pay** (src/rates.stet, src/pay.stet, src/pay_sheet.stet):
+- The rates that are shown are just the stored ones, in order of run, with the day's sign-off state and number.
+- Pay is worked out from each day in the range that has shearers, once, and just when there is one and all are signed off.
+- Every sheep counted on those days is on exactly one line, at its run's class and rate, with its date and sign-off number, on the one payslip for its shearer's name. The lines have no other sheep.
+- A shearer has one line for each date, class and rate. Its pay is rounded once to the nearest cent, with a half going up, and his total is the sum of his lines.
+- Splitting a run of days in two changes nobody's total.
+
+Turning the payslips into the sheet's rows is only tested.
 
 **Proved, of the saved data, for every route** including any that's added later (src/state.stet). These are also checked at every save:
 - A change is to one date only, never deletes it, and raises the revision number that its screens watch.
 - A run that was counted stays counted, unless its count is 0 and its shearer is taken off. No change replaces more than one count.
 - No change gives a shearer a blank name, or puts a name on two stands in a day.
+- A change to a signed-off day leaves its names, counts, marks and rates as they were, even if it reopens it. The sign-off number goes up by one at each sign-off, and moves at no other time.
+- A day is saved as signed off only if it has a rate for every run with sheep.
 
-It's also proved that the function which saves today's six kinds of entry reads and saves only the date that it's given.
+It's also proved that the function which saves today's nine kinds of entry reads and saves only the date that it's given.
 
-**Where the proofs stop.** They're about calls that return, and they take the store's word that it keeps what it's given. The rules on saved data can't tell a recount from another route's overwriting one count, so `replaces` is proved of today's recount route only. They say nothing of marks or of a route's giving one shearer's counts to another by changing names. What makes a name blank, or the same as another, is defined in src/names.stet and only tested. The board's proof ends before it's written as JSON, and the sheet's at the cells that the CSV writer is given.
+**Where the proofs stop.** They're about calls that return, and they take the store's word that it keeps what it's given. The rules on saved data can't tell a recount from another route's overwriting one count, so `replaces` is proved of today's recount route only. They say nothing of marks or of a route's giving one shearer's counts to another by changing names. What makes a name blank, or the same as another, is defined in src/names.stet and only tested. The proofs of the board and the rates end before they're written as JSON, and the day's sheet's at the cells that the CSV writer is given.
 
 **Checked at run time:** a count is never negative (whenever one is read from a request or from disk), and only a manager changes a day (at every save).
 
@@ -77,9 +125,16 @@ It's also proved that the function which saves today's six kinds of entry reads 
 - That each route passes on the right date, stand, run and value, saves the day that it changed, sends the board or sheet that it made, and refuses with the right code.
 - Which spellings are one name, including the five apostrophes, and which names are allowed.
 - That a day which an older release saved with twin names still opens, takes counts and can be corrected.
+- That a signed-off day's entries get `signed_off` ahead of any other refusal.
+- The order of the pay sheet's shearers and rows, which spelling it shows of a name or a class, its limit of 31 dates, and which open day is named.
 - The JSON and the CSV as they're sent, and that the screens are told of each entry.
 - Sign-in, and that confirmed entries survive races, crashes, power cuts and a full disk.
 - That retrying a saved entry changes nothing.
 - How `replaces` is read from a request, and which values get 400.
 
-The widest test makes drawn entries of all six kinds on two dates, with shutdowns, crashes and power cuts between them. After each, it compares the reply, the screens' events, both boards and both sheets with a plain model.
+The widest test makes drawn entries of all nine kinds on two dates, with shutdowns, crashes and power cuts between them. After each, it compares the reply, the screens' events, and each day's board, rates and sheet with a plain model, along with the pay sheets for each day and for both.
+
+slow/largest_job.stet checks the largest pay sheet that the limits allow, which has 155,000 rows. It takes a few minutes, so the gate doesn't run it:
+
+    stet build && stet build slow/largest_job.stet -o tmp/largest_job
+    (cd "$(mktemp -d)" && PROGRAM="$OLDPWD/tmp/main" PORT=8124 URL=http://127.0.0.1:8124 "$OLDPWD/tmp/largest_job")

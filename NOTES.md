@@ -1,9 +1,10 @@
 # Notes
 
 ## Open questions
-- **Should a blank name stop a sign-off?** Only an older release could have saved one. It isn't among the
-  refusals that were asked for, so the day is signed off, and all the blank names in a range are paid as one
-  shearer.
+- **Should a carry-over be refused when it can't bring someone?** It was asked to put each shearer on the same
+  stand, but that would break rule 9 if his name is already on another stand that day. So he stays where he
+  is, the others are added, and it answers 204 without saying who was left out. The same goes for twin and
+  blank names that an older release saved (see the other rules).
 
 ## Rules that must always hold
 1. A shearer's tally is the sum of the latest counts of his runs.
@@ -26,6 +27,8 @@
 13. Every sheep counted in the range is on the pay sheet exactly once, under its shearer and at its run's
     rate.
 14. Splitting a range in two never changes anyone's total pay.
+15. A carry-over changes nothing that was already entered, on either day.
+16. A carry-over brings no sheep, marks or rates with it, so it never changes what anyone has earned.
 
 ## Other rules
 - Every caller needs a token, even to read. Only `/healthz` doesn't.
@@ -39,6 +42,10 @@
 - A name is 1 to 100 printable characters, and they can't all be spaces or invisible. Two shearers of one
   name need telling apart, as in "Tama R", even on different days, or the pay sheet takes them for one.
 - A name is shown as it was typed. A blank or twin name that an older release saved stays until it's corrected.
+- A blank name that an older release saved doesn't stop a sign-off, and all the blank names in a range are paid
+  as one shearer.
+- A carry-over leaves a blank name behind. Of twin names, it brings just the one whose free stand is lowest.
+- A shearer whose stand is taken isn't carried over to another.
 - Correcting a name gives that stand's counts to the new name, so it isn't the way to change shearers.
 - Runs may be entered in any order, or skipped. A count that was entered for the wrong run is recounted to 0.
 - A recount can itself be recounted. A dispute isn't recorded, and the disputed count stands until its

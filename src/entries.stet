@@ -9,6 +9,7 @@ import ./tally { CentsPer100, Count, Day, Marks, NewName, RateMissing, Refusal, 
 
 pub fn add_routes(edit router: http.Router<Text>) {
   router.write("POST /days/:date/stands", add_shearer)
+  router.write("POST /days/:date/carry-over", carry_over)
   router.write("PUT /days/:date/stands/:stand/name", correct_name)
   router.write("DELETE /days/:date/stands/:stand", remove_shearer)
   router.write("POST /days/:date/stands/:stand/runs/:run/count", count_out)
@@ -28,6 +29,25 @@ fn add_shearer(
   new: NewShearer,
 ) -> Response {
   change_day(manager, request, date, day => day.add_shearer(new.stand, new.shearer))
+}
+
+data CarryOver is Json { from: time.Date }
+
+fn carry_over(
+  manager: Staff<Text>,
+  request: Request,
+  date: time.Date,
+  carry: CarryOver,
+) -> Response {
+  if carry.from == date {
+    fail error.bad_request("A day can't be carried over to itself.")
+  }
+
+  // Both days are read in the change that saves, so the names are those of that moment.
+  database.write(request, manager, (state, _) => {
+    source = state.day(carry.from)
+    make_entry(edit state, date, day => day.carry_over(source))
+  })
 }
 
 data Named is Json { shearer: NewName }
@@ -145,16 +165,24 @@ fn change_any_day(
     claim before State.save_day(_, on, _) { on == date }
     claim if succeeds { State.save_day called }
 
-    var day = state.day(date)
-    enter(edit day) catch e {
-      fail match e {
-        Refusal(refusal) => error.new(refusal.status, refusal.message, code: "{refusal}")
-        RateMissing(missing) =>
-          error.new(409, "There are sheep but no rate in run {missing.run}.", code: "rate_missing")
-      }
-    }
-
-    state.save_day(date, day)
-    http.empty(204)
+    make_entry(edit state, date, enter)
   })
+}
+
+fn make_entry(
+  edit state: State,
+  date: time.Date,
+  enter: pure fn(edit Day) fails Refusal | RateMissing,
+) -> Response {
+  var day = state.day(date)
+  enter(edit day) catch e {
+    fail match e {
+      Refusal(refusal) => error.new(refusal.status, refusal.message, code: "{refusal}")
+      RateMissing(missing) =>
+        error.new(409, "There are sheep but no rate in run {missing.run}.", code: "rate_missing")
+    }
+  }
+
+  state.save_day(date, day)
+  http.empty(204)
 }

@@ -34,8 +34,8 @@ fn add_shearer(stand: Int, name: Str, day: Str = today) -> Reply {
   manager().post("{day}/stands", json.object().put("stand", stand).put("shearer", name).finish())
 }
 
-fn correct_name(stand: Int, name: Str) -> Reply {
-  manager().put("{today}/stands/{stand}/name", json.object().put("shearer", name).finish())
+fn correct_name(stand: Int, name: Str, day: Str = today) -> Reply {
+  manager().put("{day}/stands/{stand}/name", json.object().put("shearer", name).finish())
 }
 
 fn is_refused(reply: Reply, status: Int, code: Str) -> Bool {
@@ -290,8 +290,8 @@ test "a run that has come back to its first count matches that count" {
   })
 }
 
-fn set_marks(stand: Int, marks: Int) -> Reply {
-  manager().put("{today}/stands/{stand}/penalty-marks", "\{\"penalty_marks\":{marks}}")
+fn set_marks(stand: Int, marks: Int, day: Str = today) -> Reply {
+  manager().put("{day}/stands/{stand}/penalty-marks", "\{\"penalty_marks\":{marks}}")
 }
 
 // A board in short, as in "1 Tama 52, 2 Bruce 50".
@@ -811,6 +811,162 @@ test "a name or a class is guarded on the pay sheet as a name is on the day's sh
   })
 }
 
+const tomorrow = "/days/2027-03-02"
+
+fn carry_over(from: Str, day: Str, client: TestClient = manager()) -> Reply {
+  client.post("{day}/carry-over", json.object().put("from", from).finish())
+}
+
+// Who is on which stand, in ranking order, as in "Tama on 1, Hine on 2".
+fn gang_on(day: Str) -> Text {
+  json.decode<Board>(reader().get("{day}/board").body).places
+    .map(place => "{place.shearer} on {place.stand}")
+    .join(", ")
+}
+
+// Tama is on stand 1 with 51 and 2 marks, Hine on 2 with 48, and O’Neil on 5 with no count.
+fn sign_off_gang() {
+  for (stand, name) in [(1, "Tama"), (2, "Hine"), (5, "O’Neil")] { _ = add_shearer(stand, name) }
+  for (stand, count) in [(1, 51), (2, 48)] { _ = count_out(stand, 1, count) }
+  _ = set_marks(1, 2)
+  _ = set_rate(1, "ewes", 23_550)
+  expect sign_off().status() == 204
+}
+
+fn todays_reads() -> List<Text> {
+  [todays_board().body, todays_rates().body, get_pay("2027-03-01", "2027-03-01").body]
+}
+
+test "a carry-over brings the names and nothing else, and leaves the other day as it was" {
+  with_server(() => {
+    sign_off_gang()
+    before = todays_reads()
+    screen = reader().stream("{tomorrow}/live")
+    expect screen.next(500ms).header("event") == "changed"
+
+    expect carry_over("2027-03-01", tomorrow, reader()).status() == 403
+    keyed = manager().with_header("idempotency-key", "carry")
+    expect carry_over("2027-03-01", tomorrow, keyed).status() == 204
+    expect screen.next(500ms).header("event") == "changed"
+
+    restart_after(:shutdown)
+    expect reader().get("{tomorrow}/board").json_at("places")
+      == `[{"rank":1,"stand":1,"shearer":"Tama","tally":0,"penalty_marks":0,"runs":[]},`
+        + `{"rank":2,"stand":2,"shearer":"Hine","tally":0,"penalty_marks":0,"runs":[]},`
+        + `{"rank":3,"stand":5,"shearer":"O’Neil","tally":0,"penalty_marks":0,"runs":[]}]`
+    expect reader().get("{tomorrow}/rates").body == `{"signed_off":false,"sign_offs":0,"rates":[]}`
+    expect todays_reads() == before
+  })
+}
+
+test "a shearer who was taken off comes back with a new carry-over, but not with a retry" {
+  with_server(() => {
+    sign_off_gang()
+    keyed = manager().with_header("idempotency-key", "carry")
+    expect carry_over("2027-03-01", tomorrow, keyed).status() == 204
+    expect manager().delete("{tomorrow}/stands/5").status() == 204
+
+    expect carry_over("2027-03-01", tomorrow, keyed).status() == 204
+    expect gang_on(tomorrow) == "Tama on 1, Hine on 2"
+    expect carry_over("2027-03-01", tomorrow).status() == 204
+    expect gang_on(tomorrow) == "Tama on 1, Hine on 2, O’Neil on 5"
+  })
+}
+
+test "a carry-over leaves a taken stand as it is, and may have nobody to add" {
+  with_server(() => {
+    sign_off_gang()
+    third = "/days/2027-03-03"
+    for (stand, name) in [(1, "TAMA"), (2, "Wi"), (3, "Ana")] {
+      _ = add_shearer(stand, name, third)
+    }
+
+    for (stand, count) in [(1, 40), (2, 45)] { _ = count_out(stand, 1, count, third) }
+    _ = set_marks(2, 1, third)
+
+    expect carry_over("2027-03-01", third).status() == 204
+    shown = reader().get("{third}/board")
+    expect summary(shown) == "1 Wi 45, 2 TAMA 40, 3 Ana 0, 4 O’Neil 0"
+    expect shown.int_at("places.0.penalty_marks") == 1 and shown.int_at("places.3.stand") == 5
+
+    expect carry_over("2027-03-01", third).status() == 204
+    expect reader().get("{third}/board").body == shown.body
+  })
+}
+
+test "a carried name is corrected on one day alone, and an open day can be carried back" {
+  with_server(() => {
+    sign_off_gang()
+    _ = carry_over("2027-03-01", tomorrow)
+    expect correct_name(2, "Hine K", tomorrow).status() == 204
+    expect gang_on(today) == "Tama on 1, Hine on 2, O’Neil on 5"
+
+    expect carry_over("2027-03-02", "/days/2027-02-28").status() == 204
+    expect correct_name(1, "Tama R", tomorrow).status() == 204
+    expect gang_on("/days/2027-02-28") == "Tama on 1, Hine K on 2, O’Neil on 5"
+  })
+}
+
+test "a carry-over needs another real date, then an open day, then someone to carry" {
+  with_server(() => {
+    sign_off_gang()
+    _ = set_rate(1, "ewes", 23_550, "/days/2027-03-09")
+    for empty in ["2027-03-09", "2027-03-10"] {
+      expect is_refused(carry_over(empty, "/days/2027-03-04"), 404, "no_shearers")
+      expect is_refused(carry_over(empty, today), 409, "signed_off")
+    }
+
+    for from in ["2027-02-29", "2027-03-01", "", "2027-3-9", "2027-03-09T00:00:00Z"] {
+      expect is_refused(carry_over(from, today), 400, "bad_request")
+    }
+
+    for body in [`{"from":1}`, `{"from":null}`, `{}`, ""] {
+      expect is_refused(manager().post("{today}/carry-over", body), 400, "bad_request")
+    }
+
+    expect is_refused(carry_over("2027-03-04", "/days/2027-03-04"), 400, "bad_request")
+    expect gang_on("/days/2027-03-04") == ""
+  })
+}
+
+test "a carried shearer is paid as one person, and only at the rates set for his new day" {
+  with_server(() => {
+    sign_off_gang()
+    _ = carry_over("2027-03-01", tomorrow)
+    expect count_out(1, 1, 50, tomorrow).status() == 204
+    expect is_refused_naming(sign_off(tomorrow), "rate_missing", "run 1.")
+    expect set_rate(1, "ewes", 23_550, tomorrow).status() == 204
+    expect sign_off(tomorrow).status() == 204
+    expect pay_rows("2027-03-01", "2027-03-02") == [
+      "Tama,2027-03-01,1,ewes,235.50,51,120.11,",
+      "Tama,2027-03-02,1,ewes,235.50,50,117.75,237.86",
+      "Hine,2027-03-01,1,ewes,235.50,48,113.04,113.04",
+    ]
+  })
+}
+
+test "a shearer who is already on another stand stays there, and the rest are carried over" {
+  with_server(() => {
+    sign_off_gang()
+    for (stand, name) in [(3, " TAMA"), (4, "o'neil")] { _ = add_shearer(stand, name, tomorrow) }
+    expect carry_over("2027-03-01", tomorrow).status() == 204
+    expect gang_on(tomorrow) == "Hine on 2,  TAMA on 3, o'neil on 4"
+  })
+}
+
+test "of twin names that an older release saved, just the one with the lowest free stand is carried" {
+  with_server_on(saved_twins, () => {
+    expect carry_over("2027-03-01", tomorrow).status() == 204
+    expect gang_on(tomorrow) == "O'Neil on 1"
+
+    third = "/days/2027-03-03"
+    _ = add_shearer(1, "Wi", third)
+    expect carry_over("2027-03-01", third).status() == 204
+    expect gang_on(third) == "Wi on 1, O’Neil on 2"
+    expect gang_on(today) == "O'Neil on 1, O’Neil on 2"
+  })
+}
+
 test "when two managers count out the same run, one count stands and the other is refused" {
   with_server(() => {
     _ = add_shearer(1, "Tama")
@@ -1058,6 +1214,7 @@ fn set_up_shed(name: Str) -> Customer {
   _ = set_rate(1, "ewes", 23_550)
   _ = sign_off()
   _ = reopen()
+  _ = carry_over("2027-03-01", tomorrow)
   Customer { people: [manager(), reader()], refused: [(reader(), "POST PUT DELETE /*")] }
 }
 

@@ -183,3 +183,16 @@ test "a signed-off day has a rate for every sheep" {
   expect rule_broken_by(was, tally.with_sign_offs(was, true, 1))
     == "a signed-off day has a rate for every sheep"
 }
+
+test "a carry-over of old data breaks no rule, since it leaves blank and twin names behind" {
+  var day = Day()
+  day.carry_over(tally.unchecked_day([(9, "Tama  R"), (1, "\u{200b}"), (4, "Tama R"), (2, "Wi")]))
+  expect day.shearers == tally.unchecked_day([(2, "Wi"), (4, "Tama R")]).shearers
+  expect rule_broken_by(Day(), day) is none
+}
+
+test "a day with only a blank name has a shearer, but nobody to carry over" {
+  var day = Day()
+  day.carry_over(tally.unchecked_day([(1, "\u{200b}")]))
+  expect day.shearers.is_empty()
+}

@@ -103,6 +103,19 @@ pub fn Day.add_shearer(edit self, stand: Stand, name: NewName) {
   @shearers[stand] = Shearer { name }
 }
 
+// Puts each of another day's shearers on the same stand, if it's empty and he could be added to it
+// by hand. The lowest stand goes first, which decides between twin names.
+pub fn Day.carry_over(edit self, source: Day) {
+  if @is_signed_off { fail Refusal.signed_off }
+  if source.shearers.is_empty() { fail Refusal.no_shearers }
+
+  for stand in source.shearers.keys().sorted() {
+    name = source.shearers[stand].name
+    if @shearers.has(stand) or names.is_blank(name) or @is_elsewhere(name, stand) { continue }
+    @shearers[stand] = Shearer { name }
+  }
+}
+
 // Corrects a mistyped name. The stand's counts and marks stay as they are.
 pub fn Day.correct_name(edit self, stand: Stand, name: NewName) {
   claim succeeds == ((old self).shearers.has(stand) and (old self).is_free_for(name, stand))

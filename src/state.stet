@@ -166,13 +166,16 @@ fn gives_no_blank_name(was: Day, now: Day) -> Bool {
   }
 }
 
-// Comparing every pair of names would slow each count, so this skips those that haven't changed.
+// A key is slow to make, so a count makes none, and a carry-over makes each name's just once.
 fn gives_only_free_names(was: Day, now: Day) -> Bool {
-  every stand, shearer in now.shearers {
-    was.shearers.get(stand)?.name == shearer.name or every other_stand, other in now.shearers {
-      other_stand == stand or names.key(other.name) != names.key(shearer.name)
-    }
-  }
+  given = now.shearers.keys()
+    .filter(stand => { was.shearers.get(stand)?.name != now.shearers[stand].name })
+
+  if given.is_empty() { return true }
+  keys = Map.of(now.shearers.keys(), stand => (stand, names.key(now.shearers[stand].name)))
+  given.all(stand => {
+    every other, key in keys { other == stand or key != keys[stand] }
+  })
 }
 
 // A run that was counted stays counted, unless its shearer is taken off and it had no sheep.

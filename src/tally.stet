@@ -109,10 +109,12 @@ pub fn Day.carry_over(edit self, source: Day) {
   if @is_signed_off { fail Refusal.signed_off }
   if source.shearers.is_empty() { fail Refusal.no_shearers }
 
+  // A key is slow to make, so each name's is made once and not for every pair.
+  var taken = Set.of(@shearers.map((_, shearer) => names.key(shearer.name)))
   for stand in source.shearers.keys().sorted() {
     name = source.shearers[stand].name
-    if @shearers.has(stand) or names.is_blank(name) or @is_elsewhere(name, stand) { continue }
-    @shearers[stand] = Shearer { name }
+    if @shearers.has(stand) or names.is_blank(name) { continue }
+    if taken.add(names.key(name)) { @shearers[stand] = Shearer { name } }
   }
 }
 

@@ -1,5 +1,5 @@
 // Enters the largest day that the limits allow into the built server, kills it, and checks the
-// board, the day's sheet and the pay sheet after a restart.
+// board, the day's sheet and the pay sheet after a restart. Its gang is carried over too.
 import csv
 import exec
 import json { Json }
@@ -15,6 +15,7 @@ const largest_count = 100_000
 const largest_rate = 1_000_000
 const token = "the-managers-long-token"
 const day = "2027-03-01"
+const next_day = "2027-03-02"
 
 // Starts the server, and waits until it says that it's ready.
 pub fn start() -> exec.Child {
@@ -82,9 +83,15 @@ fn main() {
   expected.push(Place { stand: 1, tally: (runs - 1) * largest_count })
 
   sign_off(api, day)
+  enter(api, "/days/{next_day}/carry-over", json.object().put("from", day).finish())
   _ = exec.stop(server, :kill, 0s)
   server = start()
   if api.get_json<Board>("/days/{day}/board").places != expected { panic("the board is wrong") }
+
+  carried = api.get_json<Board>("/days/{next_day}/board").places
+  if carried != List.filled_by(stands, i => Place { stand: i + 1, tally: 0 }) {
+    panic("the gang wasn't carried over")
+  }
 
   sheet = api.get("/days/{day}/tallies.csv").body.utf8() else panic("the sheet isn't text")
   if csv.decode<Place>(sheet, ',') != expected { panic("the sheet is wrong") }

@@ -1288,7 +1288,7 @@ table Price | cents_per_100: Int {
   ordinary  | 23_550
 }
 
-// The last three are for the whole day, whichever stand they're drawn with.
+// The last four are for the whole day, whichever stand they're drawn with.
 type Action =
   | added(Spelling)
   | renamed(Spelling)
@@ -1299,6 +1299,7 @@ type Action =
   | rated(run: Few, class: Spelling, price: Price)
   | signed_off
   | reopened
+  | carried_over(from: ShedDay)
 
 data Entry { day: ShedDay, stand: Few, action: Action }
 
@@ -1322,12 +1323,23 @@ fn send(entry: Entry, client: TestClient = manager()) -> Reply {
     :rated(run, class, price) => set_rate(run, class.text, price.cents_per_100, day, client)
     :signed_off => sign_off(day, client)
     :reopened => client.delete("{day}/sign-off")
+    :carried_over(from) => carry_over(from.date, day, client)
   }
 }
 
 // A plain model, from the words of SPEC.md and NOTES.md: it keeps every entry that was accepted,
 // and looks back for the latest.
 data Model { accepted: List<Entry> = [] }
+
+// A carry-over stands for adding each of the other day's shearers by hand, where that's allowed.
+fn Model.accept(edit self, entry: Entry) {
+  :carried_over(from) = entry.action else return @accepted.push(entry)
+  for stand in 1..=3 {
+    name = @name(from, stand) else continue
+    by_hand = Entry { day: entry.day, stand, action: :added(name) }
+    if @refusal(by_hand) is none { @accepted.push(by_hand) }
+  }
+}
 
 // What was entered for the shearer who is on this stand now, latest first.
 fn Model.history(self, day: ShedDay, stand: Int) -> List<Action> {
@@ -1394,9 +1406,11 @@ fn Model.shore(self, day: ShedDay, stand: Int, run: Int) -> Int { @count(day, st
 fn Model.refusal(self, entry: Entry) -> (Int, Text)? {
   Entry { day, stand, action } = entry
   is_taken = @name(day, stand) is not none
+  if action == :carried_over(day) { return (400, "bad_request") }
   if action is not :reopened and @is_signed_off(day) { return (409, "signed_off") }
   if action is :added(_) and is_taken { return (409, "stand_taken") }
-  needs_shearer = action is not :added(_) | :rated(_, _, _) | :signed_off | :reopened
+  needs_shearer =
+    action is not :added(_) | :rated(_, _, _) | :signed_off | :reopened | :carried_over(_)
   if needs_shearer and not is_taken { return (404, "empty_stand") }
 
   match action {
@@ -1420,6 +1434,7 @@ fn Model.refusal(self, entry: Entry) -> (Int, Text)? {
       }
     }
     :reopened => if not @is_signed_off(day) { return (409, "not_signed_off") }
+    :carried_over(from) => if not @has_shearers(from) { return (404, "no_shearers") }
   }
 
   none
@@ -1616,7 +1631,7 @@ fn compare_with_model(steps: [Step]) {
         expect is_refused(reply, status, code)
       } else {
         expect reply.status() == 204
-        model.accepted.push(step.entry)
+        model.accept(step.entry)
       }
 
       if step.stop is some(stop) {
@@ -1651,7 +1666,7 @@ test "the screens and the sheets agree with a plain model after any entries and 
 test "they agree with it over two long days" (seed: u64) {
   set_time_limit(5m)
   var rng = random.new(seed)
-  compare_with_model(List.filled_by(140, _ => drawn_step(edit rng)))
+  compare_with_model(List.filled_by(150, _ => drawn_step(edit rng)))
 }
 
 // Drawn steps seldom leave both days signed off, with a sheep for most stands and runs.
@@ -1674,6 +1689,20 @@ test "they agree with it when two full days are signed off" (seed: u64) {
   compare_with_model(steps)
 }
 
+// Drawn steps seldom carry a gang over to a day that has some of its names on other stands.
+test "they agree with it wherever a carried gang's names already are" {
+  set_time_limit(5m)
+  names: List<Spelling?> = [none, :loud_tama, :phoned_oneil, :bruce]
+  var steps: List<Step> = [on_monday(2, :added(:oneil)), on_monday(1, :added(:tama))]
+  for stand in 1..=3 {
+    name = names[each(0..4)] else continue
+    steps.push(Step { entry: Entry { day: :tuesday, stand, action: :added(name) } })
+  }
+
+  steps.push(Step { entry: Entry { day: :tuesday, stand: 1, action: :carried_over(:monday) } })
+  compare_with_model(steps)
+}
+
 // Two of the three classes are the same, so runs often share a row.
 fn drawn_rate(edit rng: random.Rng, run: Few) -> Action {
   classes: List<Spelling> = [:tane, :split_tane, :jack]
@@ -1684,7 +1713,7 @@ fn drawn_step(edit rng: random.Rng) -> Step {
   name = Spelling.all[rng.below(Spelling.all.size)]
   run = 1 + rng.below(3)
   number = rng.below(3)
-  action: Action = match rng.below(17) {
+  action: Action = match rng.below(18) {
     0..=1 => :added(name)
     2 => :renamed(name)
     3 => :taken_off
@@ -1694,6 +1723,7 @@ fn drawn_step(edit rng: random.Rng) -> Step {
     10..=11 => :marked(number)
     12..=13 => drawn_rate(edit rng, run)
     14 => :signed_off
+    15 => :carried_over(ShedDay.all[rng.below(2)])
     else => :reopened
   }
 
@@ -1712,7 +1742,7 @@ test "retrying a saved entry of any kind changes nothing, however late" (
 ) {
   set_time_limit(5m)
   var rng = random.new(seed)
-  entries = List.filled_by(56, _ => drawn_step(edit rng).entry)
+  entries = List.filled_by(60, _ => drawn_step(edit rng).entry)
   with_server(() => {
     var model = Model {}, saved = List<(Entry, TestClient)>()
     for i, entry in entries {
@@ -1720,7 +1750,7 @@ test "retrying a saved entry of any kind changes nothing, however late" (
       is_saved = send(entry, client).status() == 204
       expect is_saved == (model.refusal(entry) is none)
       if is_saved {
-        model.accepted.push(entry)
+        model.accept(entry)
         saved.push((entry, client))
       }
     }

@@ -1200,6 +1200,64 @@ test "whatever fails, a confirmed sign-off is kept, is numbered once and lets no
   })
 }
 
+test "carry-overs that race entries by hand overwrite nothing, and put no name on two stands" {
+  with_server(() => {
+    sign_off_gang()
+    (carried, moved, (replaced, counted)) = simulate(
+      only: [],
+      () => tasks.all(
+        () => tasks.map_index(2, _ => carry_over("2027-03-01", tomorrow).status()),
+        () => add_shearer(3, "TAMA", tomorrow),
+        () => (add_shearer(2, "Wi", tomorrow), count_out(2, 1, 45, tomorrow)),
+      ),
+    )
+
+    expect carried == [204, 204] and counted.status() == 204
+    expect moved.status() == 204 or is_refused(moved, 409, "name_taken")
+    expect replaced.status() == 204 or is_refused(replaced, 409, "stand_taken")
+    leader = if replaced.status() == 204 { "Wi" } else { "Hine" }
+    tama = if moved.status() == 204 { "TAMA on 3" } else { "Tama on 1" }
+    expect gang_on(tomorrow) == "{leader} on 2, {tama}, O’Neil on 5"
+    expect reader().get("{tomorrow}/board").int_at("places.0.tally") == 45
+  })
+}
+
+test "a carry-over that races a sign-off is either refused or signed off with the day" {
+  with_server(() => {
+    sign_off_gang()
+    _ = add_shearer(3, "Ana", tomorrow)
+    (carried, (signed, gang)) = simulate(
+      only: [],
+      () => tasks.all(
+        () => carry_over("2027-03-01", tomorrow),
+        () => (sign_off(tomorrow), gang_on(tomorrow)),
+      ),
+    )
+
+    expect signed.status() == 204 and gang_on(tomorrow) == gang
+    if carried.status() == 204 {
+      expect gang == "Tama on 1, Hine on 2, Ana on 3, O’Neil on 5"
+    } else {
+      expect is_refused(carried, 409, "signed_off") and gang == "Ana on 3"
+    }
+  })
+}
+
+test "whatever fails, a gang is carried over whole or not at all, and is kept once confirmed" {
+  with_server(() => {
+    sign_off_gang()
+    before = todays_reads()
+    keyed = manager().with_header("idempotency-key", "carry")
+    carried = simulate(() => carry_over("2027-03-01", tomorrow, keyed))
+
+    whole = "Tama on 1, Hine on 2, O’Neil on 5"
+    expect gang_on(tomorrow) == whole
+      or (gang_on(tomorrow) == "" and carried.end is not :status(204))
+    expect carry_over("2027-03-01", tomorrow, keyed).status() == 204
+    expect gang_on(tomorrow) == whole and todays_reads() == before
+  })
+}
+
 // Everyone shares the one shed, so the library's "customers" are just its two roles.
 fn set_up_shed(name: Str) -> Customer {
   stand = todays_board().int_at("places.size") + 1

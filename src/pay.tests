@@ -94,3 +94,13 @@ test "splitting a range changes nobody's pay" (drawn: [DrawnDay; 4], worker: Wor
       == pay_of(worker.name, days[..at]) + pay_of(worker.name, days[at..])
   }
 }
+
+test "a carry-over changes nobody's payslip" (first: DrawnDay, second: DrawnDay) {
+  var days: List<DatedDay> = [first.on(1), second.on(2)]
+  before = summaries(days)
+  (from, to) = each((0, 1), (1, 0))
+  days[to].day.reopen()
+  days[to].day.carry_over(days[from].day)
+  days[to].day.sign_off()
+  expect summaries(days) == before
+}

@@ -196,3 +196,10 @@ test "a day with only a blank name has a shearer, but nobody to carry over" {
   day.carry_over(tally.unchecked_day([(1, "\u{200b}")]))
   expect day.shearers.is_empty()
 }
+
+test "a blank name that's already saved doesn't stop a sign-off" {
+  was = tally.unchecked_day([(1, "\u{200b}"), (2, "Tama")])
+  var now = copy was
+  now.sign_off()
+  expect now.is_signed_off and rule_broken_by(was, now) is none
+}

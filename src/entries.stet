@@ -45,6 +45,13 @@ fn carry_over(
 
   // Both days are read in the change that saves, so the names are those of that moment.
   database.write(request, manager, (state, _) => {
+    // Only `date` is saved, and it's saved with the gang of the day that was asked for.
+    claim before State.save_day(saved, on, day) {
+      on == date and day.is_carried_over(saved.day(date), saved.day(carry.from))
+    }
+
+    claim if succeeds { State.save_day called }
+
     source = state.day(carry.from)
     make_entry(edit state, date, day => day.carry_over(source))
   })

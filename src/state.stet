@@ -168,13 +168,20 @@ fn gives_no_blank_name(was: Day, now: Day) -> Bool {
 
 // A key is slow to make, so a count makes none, and a carry-over makes each name's just once.
 fn gives_only_free_names(was: Day, now: Day) -> Bool {
-  given = now.shearers.keys()
-    .filter(stand => { was.shearers.get(stand)?.name != now.shearers[stand].name })
+  claim result == every stand, shearer in now.shearers {
+    was.shearers.get(stand)?.name == shearer.name or every other_stand, other in now.shearers {
+      other_stand == stand or names.key(other.name) != names.key(shearer.name)
+    }
+  }
 
-  if given.is_empty() { return true }
-  keys = Map.of(now.shearers.keys(), stand => (stand, names.key(now.shearers[stand].name)))
-  given.all(stand => {
-    every other, key in keys { other == stand or key != keys[stand] }
+  if now.shearers.all((stand, shearer) => was.shearers.get(stand)?.name == shearer.name) {
+    return true
+  }
+
+  keys = now.shearers.map((stand, shearer) => (stand, names.key(shearer.name)))
+  keys.all(((stand, key)) => {
+    was.shearers.get(stand)?.name == now.shearers[stand].name
+      or keys.all(((other, other_key)) => other == stand or other_key != key)
   })
 }
 

@@ -106,15 +106,71 @@ pub fn Day.add_shearer(edit self, stand: Stand, name: NewName) {
 // Puts each of another day's shearers on the same stand, if it's empty and he could be added to it
 // by hand. The lowest stand goes first, which decides between twin names.
 pub fn Day.carry_over(edit self, source: Day) {
+  claim if old @is_signed_off {
+    fails Refusal.signed_off
+  } else if source.shearers.is_empty() {
+    fails Refusal.no_shearers
+  } else {
+    succeeds
+  }
+
+  claim if succeeds { @is_carried_over(old self, source) }
+  claim if fails { identical(self, old self) }
+
+  // Nobody gains or loses a sheep, and none is paid at another rate.
+  claim every stand: Stand { @tally_of(stand) == (old self).tally_of(stand) }
+  claim identical(@rates, old @rates)
+
   if @is_signed_off { fail Refusal.signed_off }
   if source.shearers.is_empty() { fail Refusal.no_shearers }
 
   // A key is slow to make, so each name's is made once and not for every pair.
   var taken = Set.of(@shearers.map((_, shearer) => names.key(shearer.name)))
-  for stand in source.shearers.keys().sorted() {
+  stands = source.shearers.keys().sorted()
+  for at, stand in stands {
+    invariant @only_adds_from(old self, source)
+    invariant every _, shearer in @shearers { taken.has(names.key(shearer.name)) }
+    invariant every key in taken {
+      any _, shearer in @shearers { names.key(shearer.name) == key }
+    }
+
+    invariant every other, _ in @shearers {
+      (old self).shearers.has(other) or stands[..at].has(other)
+    }
+
+    invariant every done in stands[..at] {
+      @has_dealt_with(done, source.shearers[done].name, old self)
+    }
+
     name = source.shearers[stand].name
     if @shearers.has(stand) or names.is_blank(name) { continue }
     if taken.add(names.key(name)) { @shearers[stand] = Shearer { name } }
+  }
+}
+
+pub spec fn Day.is_carried_over(self, before: Day, source: Day) -> Bool {
+  @only_adds_from(before, source)
+    and every stand, shearer in source.shearers { @has_dealt_with(stand, shearer.name, before) }
+}
+
+// All that was entered is as it was. Anyone new has just the name that's on his stand in `source`.
+spec fn Day.only_adds_from(self, before: Day, source: Day) -> Bool {
+  identical(self, Day { ..before, shearers: @shearers })
+    and (every stand, was in before.shearers { identical(@shearers.get(stand), some(was)) })
+    and every stand, shearer in @shearers {
+      before.shearers.has(stand)
+        or (source.shearers.get(stand)?.name == shearer.name
+          and shearer.counts.is_empty()
+          and shearer.penalty_marks == 0
+          and not names.is_blank(shearer.name)
+          and @is_free_for(shearer.name, stand))
+    }
+}
+
+// His stand is left empty only if his name is blank, was already on the day or is on a lower stand.
+spec fn Day.has_dealt_with(self, stand: Stand, name: Name, before: Day) -> Bool {
+  @shearers.has(stand) or names.is_blank(name) or any other, shearer in @shearers {
+    names.key(shearer.name) == names.key(name) and (before.shearers.has(other) or other < stand)
   }
 }
 

@@ -45,12 +45,26 @@ To correct a day, reopen it and then sign it off again. Its rows then have sign-
     curl -H "$manager" $day/stands/1/runs/2/recount --json '{"count": 62, "replaces": 61}'
     curl -H "$manager" -X POST $day/sign-off
 
+## The next morning
+One request puts the same gang on the same stands for another day:
+
+    next=127.0.0.1:8080/days/2027-03-02
+    curl -H "$manager" $next/carry-over --json '{"from": "2027-03-01"}'
+    curl -H "$reader" $next/board
+
+Only the names come, with no counts, marks or rates:
+
+    {"date":"2027-03-02","places":[{"rank":1,"stand":1,"shearer":"Tama","tally":0,"penalty_marks":0,"runs":[]}]}
+
+A stand that already has a shearer keeps him, and a shearer who is already on another stand stays there. So enter any changes to the gang first, and then carry the rest over. The answer is 204 even if nobody was added, so read the board to see who came.
+
 ## Routes
-Each path in this table begins with `/days/DATE`. Only a manager may use the first nine, which answer 204 once the entry is saved.
+Each path in this table begins with `/days/DATE`. Only a manager may use the first ten, which answer 204 once the entry is saved.
 
 | Route | Body | What it does |
 |-|-|-|
 | `POST /stands` | `{"stand": 1, "shearer": "Tama"}` | Puts a shearer on a free stand |
+| `POST /carry-over` | `{"from": "2027-03-01"}` | Puts that day's shearers on the same stands, where they're free |
 | `PUT /stands/N/name` | `{"shearer": "Tama"}` | Corrects his name |
 | `DELETE /stands/N` | | Takes him off, if his tally is 0 |
 | `POST /stands/N/runs/R/count` | `{"count": 52}` | Enters a run's first count |
@@ -72,7 +86,9 @@ A recount should name the disputed count in `replaces`, a whole number from 0 to
 - A recount that leaves `replaces` out, or gives null, replaces whatever count is there.
 - Only the numbers are compared. A run that has gone from 50 to 52 and back to 50 matches 50, and so does the wrong stand, run or date if its count is 50 too.
 
-A client that retries should give each entry a new `Idempotency-Key` header, and send the same one on every try. Once the entry has been saved, a retry gets 204 and changes nothing, however late it comes, even if the count that it named is gone. But if no earlier try was saved, the retry counts as a new entry, and can replace a newer name, rate, total of marks or, without `replaces`, count, or can sign off or reopen the day. So get an answer to one such entry before sending the next for that stand, run or day.
+A client that retries should give each entry a new `Idempotency-Key` header, and send the same one on every try. Once the entry has been saved, a retry gets 204 and changes nothing, however late it comes, even if the count that it named is gone. But if no earlier try was saved, the retry counts as a new entry, and can replace a newer name, rate, total of marks or, without `replaces`, count, or can sign off or reopen the day, or carry over a shearer who has since been taken off. So get an answer to one such entry before sending the next for that stand, run or day.
+
+A carry-over's `from` day may be earlier or later, and open or signed off, and the two days aren't linked afterwards. Its refusals, in order, are 400 if `from` is missing, bad or DATE itself, 409 `signed_off` if DATE is signed off, and 404 `no_shearers` if the `from` day has none.
 
 A sign-off's refusals, in order, are 404 `no_shearers`, 409 `name_taken` if old data has one name on two stands, and 409 `rate_missing`, which names the lowest run that has sheep but no rate. While a day is signed off, every well-formed entry but reopening gets 409 `signed_off`.
 
@@ -89,10 +105,12 @@ A missing or bad date, `to` before `from`, or more than 31 dates gets 400. Days 
 - A count is accepted just when its stand has a shearer and its run has no count yet, and a recount just when the run has one and the recount names that count or none. A recount replaces that count and adds nothing.
 - When a recount names a count, its route replaces no other number, on any stand or run. That's judged against the day as it is at the moment of saving (src/entries.stet).
 - A shearer is added just when his stand is empty and his name is on no other, and he starts with no counts or marks. A name is corrected just when its stand has a shearer and the name is on no other.
+- A carry-over is accepted just when its day is open and the `from` day has a shearer, with the refusals in that order. Each of those shearers is put on the same stand, under the same spelling, unless the stand is taken, or his name is blank, was already on the day or has just gone to a lower stand. Nobody else is added.
+- A carry-over changes nothing that was already entered, and brings no counts, marks or rates. Its route saves only DATE, with the gang that the `from` day has at the moment of saving (src/entries.stet).
 - Marks are set just when the stand has a shearer, and he's taken off just when his tally is 0.
 - A rate is set to just what was given.
 - A day is signed off just when it has a shearer, no name on two stands and a rate for each run with sheep. The refusals come in that order, and the run that's given is the lowest. It's reopened just when it's signed off.
-- An entry changes only the count, name, marks, stand, rate or sign-off that it names, and one that's refused changes nothing.
+- An entry changes only the count, name, marks, stands, rate or sign-off that it names, and one that's refused changes nothing.
 
 **Proved, of the board and the day's sheet** (src/board.stet, src/day_sheet.stet):
 - The board has each stand's shearer exactly once and nobody else, with his stored name and marks, ranked from 1 by higher tally, then fewer penalty marks, then lower stand.
@@ -115,7 +133,7 @@ Turning the payslips into the sheet's rows is only tested.
 - A change to a signed-off day leaves its names, counts, marks and rates as they were, even if it reopens it. The sign-off number goes up by one at each sign-off, and moves at no other time.
 - A day is saved as signed off only if it has a rate for every run with sheep.
 
-It's also proved that the function which saves today's nine kinds of entry reads and saves only the date that it's given.
+It's also proved that the function which saves the nine kinds of entry other than a carry-over reads and saves only the date that it's given.
 
 **Where the proofs stop.** They're about calls that return, and they take the store's word that it keeps what it's given. The rules on saved data can't tell a recount from another route's overwriting one count, so `replaces` is proved of today's recount route only. They say nothing of marks or of a route's giving one shearer's counts to another by changing names. What makes a name blank, or the same as another, is defined in src/names.stet and only tested. The proofs of the board and the rates end before they're written as JSON, and the day's sheet's at the cells that the CSV writer is given.
 
@@ -125,6 +143,7 @@ It's also proved that the function which saves today's nine kinds of entry reads
 - That each route passes on the right date, stand, run and value, saves the day that it changed, sends the board or sheet that it made, and refuses with the right code.
 - Which spellings are one name, including the five apostrophes, and which names are allowed.
 - That a day which an older release saved with twin names still opens, takes counts and can be corrected.
+- That the payslips are the same after a carry-over, that a day can't be carried over to itself, and that an old blank name doesn't stop a sign-off.
 - That a signed-off day's entries get `signed_off` ahead of any other refusal.
 - The order of the pay sheet's shearers and rows, which spelling it shows of a name or a class, its limit of 31 dates, and which open day is named.
 - The JSON and the CSV as they're sent, and that the screens are told of each entry.
@@ -132,7 +151,7 @@ It's also proved that the function which saves today's nine kinds of entry reads
 - That retrying a saved entry changes nothing.
 - How `replaces` is read from a request, and which values get 400.
 
-The widest test makes drawn entries of all nine kinds on two dates, with shutdowns, crashes and power cuts between them. After each, it compares the reply, the screens' events, and each day's board, rates and sheet with a plain model, along with the pay sheets for each day and for both.
+The widest test makes drawn entries of all ten kinds on two dates, with shutdowns, crashes and power cuts between them. After each, it compares the reply, the screens' events, and each day's board, rates and sheet with a plain model, along with the pay sheets for each day and for both.
 
 slow/largest_job.stet checks the largest pay sheet that the limits allow, which has 155,000 rows. It takes a few minutes, so the gate doesn't run it:
 

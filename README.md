@@ -101,54 +101,58 @@ A sign-off's refusals, in order, are 404 `no_shearers`, 409 `name_taken` if old 
 A missing or bad date, `to` before `from`, or more than 31 dates gets 400. Days with no shearers are skipped, and if that's all of them it's 404 `no_shearers`. If any other day is open, it's 409 `not_signed_off`, which names the earliest.
 
 ## What's proved, and what's tested
-**Proved, of each kind of entry,** on an open day unless it's a reopening (src/tally.stet):
-- A count is accepted just when its stand has a shearer and its run has no count yet, and a recount just when the run has one and the recount names that count or none. A recount replaces that count and adds nothing.
-- When a recount names a count, its route replaces no other number, on any stand or run. That's judged against the day as it is at the moment of saving (src/entries.stet).
-- A shearer is added just when his stand is empty and his name is on no other, and he starts with no counts or marks. A name is corrected just when its stand has a shearer and the name is on no other.
-- A carry-over is accepted just when its day is open and the `from` day has a shearer, with the refusals in that order. Each of those shearers is put on the same stand, under the same spelling, unless the stand is taken, or his name is blank, was already on the day or has just gone to a lower stand. Nobody else is added.
-- A carry-over changes nothing that was already entered, and brings no counts, marks or rates. Its route saves only DATE, with the gang that the `from` day has at the moment of saving (src/entries.stet).
-- Marks are set just when the stand has a shearer, and he's taken off just when his tally is 0.
-- A rate is set to just what was given.
-- A day is signed off just when it has a shearer, no name on two stands and a rate for each run with sheep. The refusals come in that order, and the run that's given is the lowest. It's reopened just when it's signed off.
-- An entry changes only the count, name, marks, stands, rate or sign-off that it names, and one that's refused changes nothing.
+The proofs cover what an entry does to a day, what can be saved, and the figures on the board and the sheets. Reading a request and sending its reply are only tested, and so is which spellings count as the same name or class (src/names.stet). The proofs assume that the store keeps what it's given, and say nothing of a request that's cut short.
 
-**Proved, of the board and the day's sheet** (src/board.stet, src/day_sheet.stet):
-- The board has each stand's shearer exactly once and nobody else, with his stored name and marks, ranked from 1 by higher tally, then fewer penalty marks, then lower stand.
-- Beside him are just his stored counts, each once and under its own run, in order of run. His tally is their sum.
-- The sheet is made from the board of the date that was asked for. It has a row for each place, in order, and a column for each run in which anyone was counted. Each cell has the board's value for its heading, and a run's cell is blank only if he has no count for it.
+**Proved, of each kind of entry** (src/tally.stet, src/entries.stet). The day is taken to be open, unless a rule says otherwise:
+- A count is accepted just when its stand has a shearer and its run has no count yet.
+- A recount is accepted just when the run has a count, and `replaces` is that count or is left out. It replaces the count and adds nothing.
+- A recount with `replaces` never overwrites any other number, judged at the moment that it's saved.
+- A shearer is added just when his stand is empty and his name is on no other. He starts with no counts or marks.
+- A name is corrected just when its stand has a shearer and the name is on no other.
+- Marks are set just when the stand has a shearer.
+- A shearer is taken off just when his tally is 0.
+- A rate is set to what was given.
+- A carry-over from another day is refused if DATE is signed off, or else if the `from` day has no shearers. Otherwise it's accepted.
+- A carry-over puts each shearer that the `from` day has at that moment on the same stand, spelled the same. It leaves him out only if that stand is taken, or his name is blank, already on DATE or just carried to a lower stand. It adds nobody else.
+- A carry-over changes nothing that was already entered on either day, and brings no counts, marks or rates.
+- A day is signed off just when it has a shearer, no name on two stands and a rate for each run with sheep. The refusals come in that order, and the lowest run with no rate is the one that's named.
+- A day is reopened just when it's signed off.
+- An entry changes only the count, name, marks, stands, rate or sign-off that it names. One that's refused changes nothing.
 
-**Proved, of the rates and the pay** (src/rates.stet, src/pay.stet, src/pay_sheet.stet):
-- The rates that are shown are just the stored ones, in order of run, with the day's sign-off state and number.
-- Pay is worked out from each day in the range that has shearers, once, and just when there is one and all are signed off.
-- Every sheep counted on those days is on exactly one line, at its run's class and rate, with its date and sign-off number, on the one payslip for its shearer's name. The lines have no other sheep.
-- A shearer has one line for each date, class and rate. Its pay is rounded once to the nearest cent, with a half going up, and his total is the sum of his lines.
-- Splitting a run of days in two changes nobody's total.
+**Proved, of the board, the rates and the day's sheet** (src/board.stet, src/rates.stet, src/day_sheet.stet):
+- The board has each stand's shearer exactly once and nobody else, with his saved name and marks. It's ranked from 1 by higher tally, then fewer penalty marks, then lower stand.
+- Beside him are just his saved counts, each once and under its own run, in order of run. His tally is their sum.
+- The rates that are shown are just the saved ones, in order of run, with the day's sign-off state and number.
+- The day's sheet is made from that date's board. It has a row for each place, in order, and a column for each run in which anyone was counted. Each cell has the board's value, and a run's cell is blank only if he has no count for it.
 
-Turning the payslips into the sheet's rows is only tested.
+**Proved, of working out the pay** (src/pay.stet, src/pay_sheet.stet). Laying these amounts out as the pay sheet's rows, in dollars and cents, is only tested:
+- Pay for a range is worked out just when some day in it has shearers, and all such days are signed off. Each of them is used once.
+- Every sheep counted on those days is paid exactly once, to its shearer's name, at its run's class and rate, and under its date and sign-off number. No other sheep is paid.
+- A shearer gets one amount for each date, class and rate. It's rounded once to the nearest cent, with a half going up, and his total is the sum of those amounts.
+- Splitting a range in two changes nobody's total.
 
-**Proved, of the saved data, for every route** including any that's added later (src/state.stet). These are also checked at every save:
-- A change is to one date only, never deletes it, and raises the revision number that its screens watch.
+**Proved, of whatever is saved,** even by a route that's added later (src/state.stet). These are also checked at every save:
+- A change is to one date only, and never deletes it. It raises that date's revision number, which the screens watch.
 - A run that was counted stays counted, unless its count is 0 and its shearer is taken off. No change replaces more than one count.
 - No change gives a shearer a blank name, or puts a name on two stands in a day.
-- A change to a signed-off day leaves its names, counts, marks and rates as they were, even if it reopens it. The sign-off number goes up by one at each sign-off, and moves at no other time.
+- A change to a signed-off day leaves its names, counts, marks and rates as they were, even if it reopens it.
+- The sign-off number goes up by one at each sign-off, and moves at no other time.
 - A day is saved as signed off only if it has a rate for every run with sheep.
 
-It's also proved that the function which saves the nine kinds of entry other than a carry-over reads and saves only the date that it's given.
-
-**Where the proofs stop.** They're about calls that return, and they take the store's word that it keeps what it's given. The rules on saved data can't tell a recount from another route's overwriting one count, so `replaces` is proved of today's recount route only. They say nothing of marks or of a route's giving one shearer's counts to another by changing names. What makes a name blank, or the same as another, is defined in src/names.stet and only tested. The proofs of the board and the rates end before they're written as JSON, and the day's sheet's at the cells that the CSV writer is given.
+On an open day, those rules wouldn't stop a new route from overwriting a count without checking `replaces`, changing marks or rates, or giving one shearer's counts to another by changing names.
 
 **Checked at run time:** a count is never negative (whenever one is read from a request or from disk), and only a manager changes a day (at every save).
 
 **Only tested:**
-- That each route passes on the right date, stand, run and value, saves the day that it changed, sends the board or sheet that it made, and refuses with the right code.
+- That each route acts on the date, stand, run and value in the request, saves what the entry changed, sends the board, rates or sheet that was worked out, and refuses with the right code. (Once a route has handed on its date, it's proved that the entry is saved under that date.)
 - Which spellings are one name, including the five apostrophes, and which names are allowed.
 - That a day which an older release saved with twin names still opens, takes counts and can be corrected.
-- That the payslips are the same after a carry-over, that a day can't be carried over to itself, and that an old blank name doesn't stop a sign-off.
+- That everyone's pay is the same after a carry-over, that a day can't be carried over to itself, and that an old blank name doesn't stop a sign-off.
 - That a signed-off day's entries get `signed_off` ahead of any other refusal.
 - The order of the pay sheet's shearers and rows, which spelling it shows of a name or a class, its limit of 31 dates, and which open day is named.
 - The JSON and the CSV as they're sent, and that the screens are told of each entry.
 - Sign-in, and that confirmed entries survive races, crashes, power cuts and a full disk.
-- That retrying a saved entry changes nothing.
+- That retrying a saved entry changes nothing. That fails for a key that an early release saved (see REVIEWS.md).
 - How `replaces` is read from a request, and which values get 400.
 
 The widest test makes drawn entries of all ten kinds on two dates, with shutdowns, crashes and power cuts between them. After each, it compares the reply, the screens' events, and each day's board, rates and sheet with a plain model, along with the pay sheets for each day and for both.

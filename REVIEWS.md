@@ -1,5 +1,43 @@
 # Reviews
 
+## 2027-01-07, at 1c60a01
+A second look at the same code, in places that the review below didn't try. One new bug, which needs a clock that's decades out. The bug and the questions below still stand.
+
+### Bug: setting a clock that started in 1970 makes keys expire, so a retry undoes a newer entry
+A shed's computer with no clock battery may start in 1970, and get the date only when it finds a network. I saw this in a scene, with today's build alone and fresh data.
+
+Input, on the day 2027-03-01 with one manager:
+1. Set the server's clock to 1970-01-01. Put Tama on stand 1, count out run 1 at 50, and recount it with `{"count": 51}` under `Idempotency-Key: k`.
+2. Recount the run to 52. A retry of step 1's recount now gets 204 and leaves 52, as it should.
+3. Set the clock to 2027-03-01, and a second later send that retry again.
+
+**Right answer:** 204, and the count is still 52. NOTES.md says that keys never expire, that a saved entry is never made again (rule 10), and that the server's clock doesn't matter.
+
+**What it did:** 204, and the count went back to 51.
+- In the same way, a retry of a saved reopening reopened a day that had since been signed off again.
+- With `"replaces": 50` the count was safe, but the retry got 409 `count_changed`, where README.md promises 204.
+- Keys survived a jump forward of 31 years, but not one of 32. A clock that was 40 years fast for two hours lost them too, even once it was put right.
+
+### For the owner to decide
+I saw each of these. None breaks a stated rule, unless rule 12 is meant to outlast a restore.
+1. **Should a sign-off warn of a count that was never entered?** Tama has runs 1 and 2, and Hine just run 1. The sign-off gets 204, and the pay sheet, which has no column for runs, shows no gap. A day that was carried over and has no counts at all is signed off too.
+2. **Should an entry that was refused be able to come back?** A rate of 2355 under a key gets 409 `signed_off`. Reopen the day and set 24000. A retry under that key then gets 204, and the rate is 2355. README.md warns of this, but a rate has nothing like `replaces` to stop it.
+3. **Should a sign-off number be safe after a restore?** Copy the stopped server's folder at sign-off 1. Correct the day, and sign-off 2 pays a shearer 428.61. Put the copy back and make another correction, and sign-off 2 pays him 452.16. The contractor sees the same date and number on both.
+4. **Should a name with an unseen direction mark be accepted?** "Tama" followed by U+200E, as pasted text can be, gets 400 "must be 1 to 100 printable characters", with nothing visible to correct. Other invisible characters are accepted and ignored.
+
+### What else I tried, and found right
+All on the built server, except the first line, which was in scenes.
+- Smaller clock changes either way, a clock set back 55 years, a disk whose syncs fail or take 45 s, and a screen left open overnight.
+- Upgrades from four earlier releases, each killed at 25 moments around its start. The last release also starts on the upgraded data, and the other three refuse it and leave it intact.
+- 246 flipped bits in the journal, and each of the folder's files missing or empty. It either refused to start, or had all the data.
+- Bodies that are cut short, chunked or pipelined, and headers, JSON fields and query fields that are sent twice.
+- A manager who is made a reader and retries an entry, and one name in both lists of tokens. No token was in the log or the data.
+- 20 screens that follow 993 recounts beside 20 that never read. Each had the last count within 0.2 s of each burst. 2,000 screens that connect and drop, with none refused.
+- Pay across a leap day and a new year, and in the years 0000 and 9999.
+- 16,772 pairs of spellings that differ by case or by how an accent was typed, and 3,000 random accented names. Only the Turkish ı, which is listed below, came out as another name. 35 names that look like numbers, formulas or headings, on both sheets.
+- The largest job with 155,000 keys, names that are slow to compare, and `STET_MEMORY` from 128M to 2G. It restarts in a second. Its pay sheet needs about 512M, and with less, or too many at once, gets a 503 or a 500 while the server stays up. Downloads that stall hold up no entry or board.
+- README.md's examples, as they're written, apart from the live stream.
+
 ## 2027-01-07, at 3b40978
 One bug, which needs data from an early release. I found none on data that today's program saved.
 

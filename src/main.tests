@@ -798,6 +798,52 @@ test "a reopened day has no pay sheet, and its corrections are paid under the ne
   })
 }
 
+// Tama is paid for 50 on the 1st and 40 on the 2nd, and is then taken off the reopened 1st.
+fn empty_a_paid_day() {
+  for (day, count) in [(today, 50), (tomorrow, 40)] {
+    _ = add_shearer(1, "Tama", day)
+    _ = count_out(1, 1, count, day)
+    _ = set_rate(1, "ewes", 23_550, day)
+    expect sign_off(day).status() == 204
+  }
+
+  expect pay_rows("2027-03-01", "2027-03-02")[1].ends_with(",211.95")
+  expect reopen().status() == 204 and recount(1, 1, 0).status() == 204
+  expect manager().delete("{today}/stands/1").status() == 204
+}
+
+test "a reopened day stops the pay sheet even when everyone has been taken off it" {
+  to = each("2027-03-02", "2027-03-01")
+  with_server(() => {
+    empty_a_paid_day()
+    expect is_refused_naming(get_pay("2027-03-01", to), "not_signed_off", "2027-03-01")
+    restart_after(:shutdown)
+    expect is_refused_naming(get_pay("2027-03-01", to), "not_signed_off", "2027-03-01")
+  })
+}
+
+test "an emptied day can be signed off again, unlike one that never was, and then has no rows" {
+  with_server(() => {
+    empty_a_paid_day()
+    expect sign_off().status() == 204
+    expect todays_rates().body.starts_with(`{"signed_off":true,"sign_offs":2,`)
+    expect is_refused(add_shearer(1, "Wi"), 409, "signed_off")
+    expect is_refused(reader().get("{today}/tallies.csv"), 404, "no_shearers")
+    expect is_refused(carry_over("2027-03-01", "/days/2027-03-04"), 404, "no_shearers")
+    expect get_pay("2027-03-01", "2027-03-01").status() == 200
+    expect pay_rows("2027-03-01", "2027-03-01").is_empty()
+    paid = "Tama,2027-03-02,1,ewes,235.50,40,94.20,94.20"
+    expect pay_rows("2027-03-01", "2027-03-02") == [paid]
+
+    third = "/days/2027-03-03"
+    expect add_shearer(1, "Wi", third).status() == 204
+    expect manager().delete("{third}/stands/1").status() == 204
+    expect is_refused(sign_off(third), 404, "no_shearers")
+    expect is_refused(get_pay("2027-03-03", "2027-03-03"), 404, "no_shearers")
+    expect pay_rows("2027-03-01", "2027-03-03") == [paid]
+  })
+}
+
 test "a name or a class is guarded on the pay sheet as a name is on the day's sheet" {
   text = each("=1+1", "@ewes", "007", `Smith, "Gun" Jack`, "ewes,=1+1", "Tāne")
   with_server(() => {

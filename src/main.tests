@@ -1531,7 +1531,7 @@ fn Model.refusal(self, entry: Entry) -> (Int, Text)? {
     }
     :marked(_) | :rated(_, _, _) => {}
     :signed_off => {
-      if not @has_shearers(day) { return (404, "no_shearers") }
+      if not @has_shearers(day) and @sign_offs(day) == 0 { return (404, "no_shearers") }
       for run in 1..=3 {
         has_sheep = [1, 2, 3].any(each => @shore(day, each, run) > 0)
         if has_sheep and @rate(day, run) is none { return (409, "rate_missing") }
@@ -1673,7 +1673,7 @@ fn Model.pay_rows(self, days: [ShedDay]) -> List<List<Text>> {
 
 fn expect_pay_matches(model: Model, days: [ShedDay]) {
   sheet = get_pay(days[0].date, days[days.size - 1].date)
-  worked = days.filter(day => model.has_shearers(day))
+  worked = days.filter(day => model.has_shearers(day) or model.sign_offs(day) > 0)
   if worked.is_empty() {
     expect is_refused(sheet, 404, "no_shearers")
   } else if worked.first_where(day => not model.is_signed_off(day)) is some(open) {
@@ -1791,6 +1791,31 @@ test "they agree with it when two full days are signed off" (seed: u64) {
   }
 
   compare_with_model(steps)
+}
+
+// Drawn steps seldom empty a day that was signed off. One day stops at each stage of that in turn,
+// and the other then goes through them all.
+test "they agree with it at every stage of emptying a day, before and after its sign-off" {
+  set_time_limit(5m)
+  (stopped, other) = each((ShedDay.monday, ShedDay.tuesday), (ShedDay.tuesday, ShedDay.monday))
+  stages: List<Action> = [
+    :added(:hine),
+    :taken_off,
+    :signed_off,
+    :added(:tama),
+    :counted(1, 2),
+    :rated(1, :tane, :ordinary),
+    :signed_off,
+    :reopened,
+    :recounted(1, 0, none),
+    :taken_off,
+    :signed_off,
+    :reopened,
+    :carried_over(stopped),
+  ]
+  entries = stages[..each(0..stages.size)].map(action => Entry { day: stopped, stand: 1, action })
+    + stages.map(action => Entry { day: other, stand: 1, action })
+  compare_with_model(entries.map(entry => Step { entry }))
 }
 
 // Drawn steps seldom carry a gang over to a day that has some of its names on other stands.

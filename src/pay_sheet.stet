@@ -51,6 +51,15 @@ fn days_to_pay(state: State, range: Range) -> List<DatedDay> {
       }
   }
 
+  // A day that may already have been paid is never left out, and never paid on while it's open.
+  claim if succeeds {
+    every date: time.Date {
+      if range.from <= date <= range.to and state.day(date).sign_offs > 0 {
+        state.day(date).is_signed_off and any dated in result { dated.date == date }
+      }
+    }
+  }
+
   days = range.from.through(range.to)
     .map(date => DatedDay { date, day: state.day(date) })
     .filter(dated => not dated.day.shearers.is_empty())

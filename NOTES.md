@@ -29,6 +29,7 @@
 14. Splitting a range in two never changes anyone's total pay.
 15. A carry-over changes nothing that was already entered, on either day.
 16. A carry-over brings no sheep, marks or rates with it, so it never changes what anyone has earned.
+17. No pay sheet is given for a range while a reopened day in it is still open, even one with no shearers.
 
 ## Other rules
 - Every caller needs a token, even to read. Only `/healthz` doesn't.
@@ -38,7 +39,8 @@
 - Each date has its own board and its own shearers. The caller names the date, so the server's clock and
   time zone don't matter. A past day can still be corrected, once it's reopened if it was signed off. No day
   is ever deleted.
-- A day with no shearers has an empty board, which a screen can wait on, but its download is a 404.
+- A day with no shearers has an empty board, which a screen can wait on, but its own sheet is a 404, even if
+  the day is signed off.
 - A name is 1 to 100 printable characters, and they can't all be spaces or invisible. Two shearers of one
   name need telling apart, as in "Tama R", even on different days, or the pay sheet takes them for one.
 - A name is shown as it was typed. A blank or twin name that an older release saved stays until it's corrected.

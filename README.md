@@ -90,7 +90,7 @@ A client that retries should give each entry a new `Idempotency-Key` header, and
 
 A carry-over's `from` day may be earlier or later, and open or signed off, and the two days aren't linked afterwards. Its refusals, in order, are 400 if `from` is missing, bad or DATE itself, 409 `signed_off` if DATE is signed off, and 404 `no_shearers` if the `from` day has none.
 
-A sign-off's refusals, in order, are 404 `no_shearers`, 409 `name_taken` if old data has one name on two stands, and 409 `rate_missing`, which names the lowest run that has sheep but no rate. While a day is signed off, every well-formed entry but reopening gets 409 `signed_off`.
+A sign-off's refusals, in order, are 404 `no_shearers` if the day has none and was never signed off, 409 `name_taken` if old data has one name on two stands, and 409 `rate_missing`, which names the lowest run that has sheep but no rate. While a day is signed off, every well-formed entry but reopening gets 409 `signed_off`.
 
 ## The pay sheet
 `GET /pay.csv?from=DATE&to=DATE` covers both dates and those between, and any token may read it.
@@ -98,7 +98,7 @@ A sign-off's refusals, in order, are 404 `no_shearers`, 409 `name_taken` if old 
 - He has a row for each date, class and rate at which he shore sheep. His rows are ordered by date, then by the lowest run with any of that row's sheep, which also gives the class's spelling.
 - `pay` is the row's sheep times the rate, divided by 100, and rounded once to the nearest cent, with a half going up. `total` is the sum of his rows' pay, and is on his last row.
 
-A missing or bad date, `to` before `from`, or more than 31 dates gets 400. Days with no shearers are skipped, and if that's all of them it's 404 `no_shearers`. If any other day is open, it's 409 `not_signed_off`, which names the earliest.
+A missing or bad date, `to` before `from`, or more than 31 dates gets 400. A day is skipped only if it has no shearers and was never signed off, and if that's all of them it's 404 `no_shearers`. If any other day is open, it's 409 `not_signed_off`, which names the earliest. So a reopened day stops the sheet even if everyone has been taken off it. Once it's signed off again it has no rows, like any day with no sheep.
 
 ## What's proved, and what's tested
 The proofs cover what an entry does to a day, what can be saved, and the figures on the board and the sheets. Reading a request and sending its reply are only tested, and so is which spellings count as the same name or class (src/names.stet). The proofs assume that the store keeps what it's given, and say nothing of a request that's cut short.
@@ -115,7 +115,7 @@ The proofs cover what an entry does to a day, what can be saved, and the figures
 - A carry-over from another day is refused if DATE is signed off, or else if the `from` day has no shearers. Otherwise it's accepted.
 - A carry-over puts each shearer that the `from` day has at that moment on the same stand, spelled the same. It leaves him out only if that stand is taken, or his name is blank, already on DATE or just carried to a lower stand. It adds nobody else.
 - A carry-over changes nothing that was already entered on either day, and brings no counts, marks or rates.
-- A day is signed off just when it has a shearer, no name on two stands and a rate for each run with sheep. The refusals come in that order, and the lowest run with no rate is the one that's named.
+- A day is signed off just when it has a shearer or was signed off before, has no name on two stands, and has a rate for each run with sheep. The refusals come in that order, and the lowest run with no rate is the one that's named.
 - A day is reopened just when it's signed off.
 - An entry changes only the count, name, marks, stands, rate or sign-off that it names. One that's refused changes nothing.
 
@@ -126,7 +126,7 @@ The proofs cover what an entry does to a day, what can be saved, and the figures
 - The day's sheet is made from that date's board. It has a row for each place, in order, and a column for each run in which anyone was counted. Each cell has the board's value, and a run's cell is blank only if he has no count for it.
 
 **Proved, of working out the pay** (src/pay.stet, src/pay_sheet.stet). Laying these amounts out as the pay sheet's rows, in dollars and cents, is only tested:
-- Pay for a range is worked out just when some day in it has shearers, and all such days are signed off. Each of them is used once.
+- Pay for a range is worked out just when some day in it has shearers or was ever signed off, and all such days are signed off now. Each of them is used once. So none is worked out while a reopened day in the range is open.
 - Every sheep counted on those days is paid exactly once, to its shearer's name, at its run's class and rate, and under its date and sign-off number. No other sheep is paid.
 - A shearer gets one amount for each date, class and rate. It's rounded once to the nearest cent, with a half going up, and his total is the sum of those amounts.
 - Splitting a range in two changes nobody's total.

@@ -33,7 +33,7 @@ fn download(_: SignedIn<Text>, request: Request, range: Range) -> Response {
 }
 
 fn days_to_pay(state: State, range: Range) -> List<DatedDay> {
-  // It gives each day in the range that has shearers, once, and only if they're all signed off.
+  // It gives each day in the range that was worked, once, and only if they're all signed off.
   claim succeeds
     == ((any date: time.Date { is_worked(state, range, date) }) and every date: time.Date {
       if is_worked(state, range, date) { state.day(date).is_signed_off }
@@ -62,7 +62,7 @@ fn days_to_pay(state: State, range: Range) -> List<DatedDay> {
 
   days = range.from.through(range.to)
     .map(date => DatedDay { date, day: state.day(date) })
-    .filter(dated => not dated.day.shearers.is_empty())
+    .filter(dated => dated.day.counts_for_pay())
   if days.is_empty() {
     fail error.new(404, "Those days have no shearers.", code: "no_shearers")
   }
@@ -75,7 +75,8 @@ fn days_to_pay(state: State, range: Range) -> List<DatedDay> {
 }
 
 spec fn is_worked(state: State, range: Range, date: time.Date) -> Bool {
-  range.from <= date <= range.to and not state.day(date).shearers.is_empty()
+  range.from <= date <= range.to
+    and (not state.day(date).shearers.is_empty() or state.day(date).sign_offs > 0)
 }
 
 // A refusal's message can hold numbers, but not a date.

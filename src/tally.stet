@@ -301,11 +301,14 @@ pub fn Day.set_rate(edit self, run: Run, class: NewName, cents_per_100: CentsPer
   @rates[run] = Rate { class, cents_per_100 }
 }
 
+// A day that was ever signed off may have been paid, so it still counts once everyone is taken off.
+pub fn Day.counts_for_pay(self) -> Bool { not @shearers.is_empty() or @sign_offs > 0 }
+
 // Closes the day, once it's clear who is to be paid, and at what rate, for every sheep.
 pub fn Day.sign_off(edit self) {
   require not @is_signed_off
 
-  claim if (old @shearers).is_empty() {
+  claim if (old @shearers).is_empty() and old @sign_offs <= 0 {
     fails Refusal.no_shearers
   } else if (old self).has_twin_names() {
     fails Refusal.name_taken
@@ -321,7 +324,7 @@ pub fn Day.sign_off(edit self) {
 
   claim if fails { identical(self, old self) }
 
-  if @shearers.is_empty() { fail Refusal.no_shearers }
+  if not @counts_for_pay() { fail Refusal.no_shearers }
   if @has_twin_names() { fail Refusal.name_taken }
   if @lowest_unrated_run() is some(run) { fail RateMissing { run } }
   @is_signed_off = true

@@ -3,6 +3,7 @@ import csv
 import json
 import random
 import tasks
+import time
 import server/access_test { Customer }
 import server/request_search
 import server/scenarios { OpenStream, Reply, TestClient, anonymous, as_user, kill, start }
@@ -668,6 +669,48 @@ test "a reopened day takes corrections, and isn't closed by a retry of its sign-
     expect recount(2, 2, 49).status() == 204 and sign_off().status() == 204
     expect reopen(reopening).status() == 204
     expect todays_rates().body.starts_with(`{"signed_off":true,"sign_offs":2,`)
+  })
+}
+
+// Sets the server's clock to the start of a date.
+fn set_clock(date: Str) {
+  midnight = time.parse("{date}T00:00:00Z") else panic("that's a date")
+  scenarios.move_clock(midnight - Clock.now())
+}
+
+fn under_key(key: Str) -> TestClient { manager().with_header("idempotency-key", key) }
+
+fn expect_retries_change_nothing() {
+  expect recount_replacing(1, 1, count: 51, replaces: 50, client: under_key("a")).status() == 204
+  expect recount(1, 1, 52, under_key("b")).status() == 204
+  expect reopen(under_key("c")).status() == 204
+  reused = under_key("a").post("{tomorrow}/stands/1/runs/1/count", `{"count":50}`)
+  expect is_refused(reused, 409, "key_reused")
+  expect summary(todays_board()) == "1 Tama 53"
+  expect todays_rates().body.starts_with(`{"signed_off":true,"sign_offs":2,`)
+}
+
+test "setting a clock that started in 1970 doesn't let a retry undo a newer entry" {
+  with_server(() => {
+    set_clock("1970-01-01")
+    count_fifty_dollars()
+    expect recount_replacing(1, 1, count: 51, replaces: 50, client: under_key("a")).status() == 204
+    expect recount(1, 1, 52, under_key("b")).status() == 204 and recount(1, 1, 53).status() == 204
+    expect sign_off().status() == 204 and reopen(under_key("c")).status() == 204
+    expect sign_off().status() == 204
+    expect todays_board().header("date").contains("01 Jan 1970")
+
+    set_clock("2027-03-01")
+    expect_retries_change_nothing()
+    restart_after(:shutdown)
+    expect_retries_change_nothing()
+
+    set_clock("2067-03-01")
+    scenarios.wait(2h)
+    expect todays_board().header("date").contains("01 Mar 2067")
+    expect_retries_change_nothing()
+    set_clock("2027-03-01")
+    expect_retries_change_nothing()
   })
 }
 

@@ -1907,9 +1907,18 @@ fn drawn_step(edit rng: random.Rng) -> Step {
 
 type DaysLate = Int where 0 <= it <= 3_650
 
-test "retrying a saved entry of any kind changes nothing, however late" (
+// A scene's disk can't date its files after 2262.
+type Year = Int where 1900 <= it <= 2250
+
+fn set_year(to: Year?) {
+  if to is some(year) { set_clock("{year}-01-01") }
+}
+
+// The clock is set before each half of the entries, before the wait and before the retries.
+test "retrying any saved entry changes nothing, however late and whatever the clock does" (
   seed: u64,
   days: DaysLate,
+  years: [Year?; 4],
   stop: Stop?,
 ) {
   set_time_limit(5m)
@@ -1918,7 +1927,8 @@ test "retrying a saved entry of any kind changes nothing, however late" (
   with_server(() => {
     var model = Model {}, saved = List<(Entry, TestClient)>()
     for i, entry in entries {
-      client = manager().with_header("idempotency-key", "entry-{i}")
+      if i % 30 == 0 { set_year(years[i / 30]) }
+      client = under_key("entry-{i}")
       is_saved = send(entry, client).status() == 204
       expect is_saved == (model.refusal(entry) is none)
       if is_saved {
@@ -1927,9 +1937,11 @@ test "retrying a saved entry of any kind changes nothing, however late" (
       }
     }
 
+    set_year(years[2])
     scenarios.wait(days * 24h, jumps: 10)
     if stop is some(how) { restart_after(how) }
 
+    set_year(years[3])
     for (entry, client) in saved.reversed() {
       expect send(entry, client).status() == 204
       expect_days_match(model)

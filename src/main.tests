@@ -18,9 +18,9 @@ const today = "/days/2027-03-01"
 fn with_server(scene: fn()) { with_server_on([], scene) }
 
 // `files` are on the disk before the server starts.
-fn with_server_on(files: [(Str, [u8])], scene: fn()) {
+fn with_server_on(files: [(Str, [u8])], autostart: Bool = true, scene: fn()) {
   tokens = ["MANAGER_TOKENS=mere:{manager_token}", "READER_TOKENS=wall:{reader_token}"]
-  scenarios.run(main, settings: tokens, files: files, scene)
+  scenarios.run(main, autostart, settings: tokens, files: files, scene)
 }
 
 fn manager() -> TestClient {
@@ -711,6 +711,36 @@ test "setting a clock that started in 1970 doesn't let a retry undo a newer entr
     expect_retries_change_nothing()
     set_clock("2027-03-01")
     expect_retries_change_nothing()
+  })
+}
+
+// On the evening of 2027-01-07, each release counted Tama out at 50 and recounted him to 51 under
+// the key "k". The first gave a key one day, and the second 31 years. Each state.1 has its empty
+// end cut off.
+const saved_by_cddc399: [(Str, [u8])] = embed "../test/saved_key_cddc399/"
+const saved_by_235f0eb: [(Str, [u8])] = embed "../test/saved_key_235f0eb/"
+
+// The server is first started on that date, and then recounts Tama to 52.
+fn with_old_key(upgraded_on: Str, scene: fn()) {
+  with_server_on(if each(false, true) { saved_by_235f0eb } else { saved_by_cddc399 }, false, () => {
+    set_clock(upgraded_on)
+    start([])
+    expect summary(todays_board()) == "1 Tama 51" and recount(1, 1, 52).status() == 204
+    scene()
+  })
+}
+
+fn expect_old_key_is_kept() {
+  expect recount(1, 1, 51, under_key("k")).status() == 204
+  expect summary(todays_board()) == "1 Tama 52"
+  expect is_refused(recount(1, 1, 53, under_key("k")), 409, "key_reused")
+}
+
+test "a key that an earlier release saved still works 60 days after the upgrade" {
+  with_old_key("2027-01-08", () => {
+    expect_old_key_is_kept()
+    scenarios.wait(60 * 24h)
+    expect_old_key_is_kept()
   })
 }
 

@@ -1,0 +1,2 @@
+
+1796254350 1950 8 2 1417

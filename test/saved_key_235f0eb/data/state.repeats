@@ -1,0 +1,1 @@
+«Î9fÐ¶mÜµ*WÄ|‹çDái	¸¹ŸyÙj\ü\

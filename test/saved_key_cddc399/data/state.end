@@ -1,0 +1,2 @@
+
+889822590 1749 8 2 1245

@@ -1,0 +1,1 @@
+tyнк¬йґЉл>[D…O„Р(щ€ґЪЭd3	 V)ї#Ѓ

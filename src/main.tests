@@ -1978,3 +1978,18 @@ test "retrying any saved entry changes nothing, however late and whatever the cl
     }
   })
 }
+
+test "a key that an earlier release saved is kept, whenever the upgrade is and whatever follows" (
+  upgraded_in: Year,
+  later: [(Year?, Stop?); 3],
+) {
+  set_time_limit(5m)
+  with_old_key("{upgraded_in}-01-01", () => {
+    for (year, stop) in later {
+      set_year(year)
+      scenarios.wait(25h, jumps: 10)
+      if stop is some(how) { restart_after(how) }
+      expect_old_key_is_kept()
+    }
+  })
+}

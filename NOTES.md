@@ -19,7 +19,8 @@
 8. An entry changes only what it names, and leaves every other date, stand and run as it was.
 9. A name is on only one stand in a day, ignoring case, how an accent was typed, which apostrophe was
    typed, invisible characters, spaces at its ends, and the number and kind of spaces between its words.
-10. An entry that was saved under an idempotency key is never made again by a retry.
+10. An entry that was saved under an idempotency key is never made again by a retry, whatever the clock does.
+    The one exception is a key that an earlier release dropped (see the other rules).
 11. A recount that names the count it replaces never replaces any other number, however entries race or
     are retried.
 12. A signed-off day never changes until it's reopened, however entries race, so a date and sign-off number
@@ -58,6 +59,9 @@
 - Each sign-off gets the next number, even if nothing was corrected while the day was open.
 - Idempotency keys belong to a manager's name and never expire. Using one again for a different entry,
   even on another date, gets 409 `key_reused`.
+- An earlier release's keys are kept for good too, if they're still in the data at the upgrade. Only an earlier
+  release drops a key, going by its own clock: after 24 hours if it was saved before 351d50c, after about 31
+  years if by 351d50c to 235f0eb, and after 2001-09-09 if by this release. So going back loses this one's keys.
 - An entry that was refused uses up no key, so its retry is judged afresh, against the day at that time.
 - Penalty marks only break ties, and take no sheep off a tally and nothing off pay.
 - A screen may get one event for several entries that were made close together.

@@ -86,7 +86,15 @@ A recount should name the disputed count in `replaces`, a whole number from 0 to
 - A recount that leaves `replaces` out, or gives null, replaces whatever count is there.
 - Only the numbers are compared. A run that has gone from 50 to 52 and back to 50 matches 50, and so does the wrong stand, run or date if its count is 50 too.
 
-A client that retries should give each entry a new `Idempotency-Key` header, and send the same one on every try. Once the entry has been saved, a retry gets 204 and changes nothing, however late it comes, even if the count that it named is gone. But if no earlier try was saved, the retry counts as a new entry, and can replace a newer name, rate, total of marks or, without `replaces`, count, or can sign off or reopen the day, or carry over a shearer who has since been taken off. So get an answer to one such entry before sending the next for that stand, run or day.
+A client that retries should give each entry a new `Idempotency-Key` header, and send the same one on every try. Once the entry has been saved, a retry gets 204 and changes nothing, however late it comes, whatever the server's clock has done, and even if the count that it named is gone. But if no earlier try was saved, the retry counts as a new entry, and can replace a newer name, rate, total of marks or, without `replaces`, count, or can sign off or reopen the day, or carry over a shearer who has since been taken off. So get an answer to one such entry before sending the next for that stand, run or day.
+
+This release never forgets a key, including any that an earlier release left in the data. But it can't bring back one that an earlier release has already dropped, and a retry under such a key counts as a new entry. An earlier release drops a key if it's running when its clock is past the key's time, which depends on who saved it:
+
+| Saved by | An earlier release drops it |
+|-|-|
+| A release before 351d50c, such as cddc399 | 24 hours after it was saved, by the server's clock |
+| 351d50c to 235f0eb | About 31 years after it was saved, by the server's clock, so as soon as a clock that started in 1970 is set |
+| This release | After 2001-09-09, so going back to an earlier release loses these keys |
 
 A carry-over's `from` day may be earlier or later, and open or signed off, and the two days aren't linked afterwards. Its refusals, in order, are 400 if `from` is missing, bad or DATE itself, 409 `signed_off` if DATE is signed off, and 404 `no_shearers` if the `from` day has none.
 
@@ -152,7 +160,7 @@ On an open day, those rules wouldn't stop a new route from overwriting a count w
 - The order of the pay sheet's shearers and rows, which spelling it shows of a name or a class, its limit of 31 dates, and which open day is named.
 - The JSON and the CSV as they're sent, and that the screens are told of each entry.
 - Sign-in, and that confirmed entries survive races, crashes, power cuts and a full disk.
-- That retrying a saved entry changes nothing. That fails for a key that an early release saved (see REVIEWS.md).
+- That retrying a saved entry changes nothing, with the clock set to years from 1900 to 2250, and with keys that cddc399 and 235f0eb saved.
 - How `replaces` is read from a request, and which values get 400.
 
 The widest test makes drawn entries of all ten kinds on two dates, with shutdowns, crashes and power cuts between them. After each, it compares the reply, the screens' events, and each day's board, rates and sheet with a plain model, along with the pay sheets for each day and for both.

@@ -7,6 +7,7 @@ import server/config
 import server/http
 import server/saved_state
 import ./access
+import ./clocks
 import ./entries
 import ./day_sheet
 import ./pay_sheet
@@ -34,8 +35,7 @@ fn main() {
     logged_params: ["date", "stand", "run"],
   }
 
-  // A past day can always be reopened, so even a very late retry could undo a newer entry. Keys
-  // are kept for good, and any cap on them would one day shut a manager out.
+  // Keys are kept for good (see clocks.stet), so any cap on them would one day shut a manager out.
   store_options = saved_state.Options {
     idempotency_key_ttl: forever,
     max_idempotency_keys_per_caller: system.no_limit,
@@ -43,7 +43,12 @@ fn main() {
 
   // Check the settings first, since opening the data may upgrade it, and that can't be undone.
   http_config.validate(host)
-  with saved_state.Store = database.open(store_options) {
+
+  // Each provider sees just those before it, so only the store has the stopped clock.
+  with clocks.MachineTime = clocks.Machine {},
+      Clock = clocks.Stopped {},
+      saved_state.Store = database.open(store_options),
+      Clock = clocks.Running {} {
     cores.each(config.core_count(port), _ => {
       http.serve(
         host,

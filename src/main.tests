@@ -675,6 +675,9 @@ test "a reopened day takes corrections, and isn't closed by a retry of its sign-
 // Sets the server's clock to the start of a date.
 fn set_clock(date: Str) {
   midnight = time.parse("{date}T00:00:00Z") else panic("that's a date")
+
+  // It goes in two halves, since a scene's disk can't move its files' dates by over 292 years.
+  scenarios.move_clock((midnight - Clock.now()) / 2)
   scenarios.move_clock(midnight - Clock.now())
 }
 
@@ -711,6 +714,15 @@ test "setting a clock that started in 1970 doesn't let a retry undo a newer entr
     expect_retries_change_nothing()
     set_clock("2027-03-01")
     expect_retries_change_nothing()
+  })
+}
+
+test "a replaced name is erased from the disk within a day, though the store's clock is stopped" {
+  with_server(() => {
+    expect add_shearer(1, "Bruce").status() == 204 and correct_name(1, "Tama").status() == 204
+    expect scenarios.count_files_containing("Bruce") > 0
+    scenarios.wait(24h)
+    expect scenarios.count_files_containing("Bruce") == 0
   })
 }
 

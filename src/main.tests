@@ -942,6 +942,30 @@ test "a name or a class is guarded on the pay sheet as a name is on the day's sh
   })
 }
 
+test "a name or a class that looks like a date is guarded on both sheets, and nowhere else" {
+  typed: List<Text> = ["Jan 2", "MAR12", "2-sept", "march / 25", "007", "Jan", "Jan B", "Mayor 2"]
+  guarded: List<Text> = typed[..5].map(name => "'{name}") + typed[5..]
+  with_server(() => {
+    for i, name in typed {
+      _ = add_shearer(i + 1, name)
+      for run in [1, 2] { _ = count_out(i + 1, run, 1) }
+    }
+
+    for (run, class) in [(1, "May 25"), (2, "2 tooth")] { _ = set_rate(run, class, 450) }
+    expect sign_off().status() == 204
+
+    tallies = csv.rows(reader().get("{today}/tallies.csv").body, ',')
+    expect tallies[1..].map(row => row[3]) == guarded
+    pay = csv.rows(get_pay("2027-03-01", "2027-03-01").body, ',')
+    expect pay[1..].map(row => "{row[0]}|{row[3]}")
+      == guarded.flat_map(name => ["'May 25", "2 tooth"].map(class => "{name}|{class}"))
+
+    expect json.decode<Board>(todays_board().body).places.map(place => place.shearer) == typed
+    expect todays_rates().text_at("rates.0.class") == "May 25"
+    expect todays_rates().text_at("rates.1.class") == "2 tooth"
+  })
+}
+
 const tomorrow = "/days/2027-03-02"
 
 fn carry_over(from: Str, day: Str, client: TestClient = manager()) -> Reply {

@@ -966,6 +966,73 @@ test "a name or a class that looks like a date is guarded on both sheets, and no
   })
 }
 
+// How a text is written as a name on each sheet, and as a class on the pay sheet.
+fn cells_for(text: Str) -> List<Text> {
+  expect correct_name(1, text).status() == 204 and set_rate(1, text, 450).status() == 204
+  expect sign_off().status() == 204
+  tallies = csv.rows(reader().get("{today}/tallies.csv").body, ',')[1]
+  pay = csv.rows(get_pay("2027-03-01", "2027-03-01").body, ',')[1]
+  expect reopen().status() == 204
+  [tallies[3], pay[0], pay[3]]
+}
+
+const month_spellings = "jan january feb february mar march apr april may jun june jul july "
+  + "aug august sep sept september oct october nov november dec december"
+
+table Joiner     | text: Str {
+  nothing        | ""
+  space          | " "
+  no_break_space | "\u{a0}"
+  dash           | "-"
+  slash          | "/"
+  full_stop      | "."
+}
+
+table Margin | text: Str {
+  nothing    | ""
+  spaces     | "  "
+  wide_space | "\u{3000}"
+}
+
+data DateLike {
+  capitals: [Bool; 9],
+  number: u64,
+  has_zero: Bool,
+  joiners: [Joiner; 3],
+  is_number_first: Bool,
+  margins: [Margin; 2],
+}
+
+fn DateLike.with_month(self, month: Str) -> Text {
+  letters = List.filled_by(month.size, i => {
+    if @capitals[i % 9] { month[i..i + 1].upper_ascii() } else { Text(month[i..i + 1]) }
+  })
+
+  digits = "{if @has_zero { "0" } else { "" }}{@number}"
+  parts = [letters.join(""), @joiners.map(joiner => Text(joiner.text)).join(""), digits]
+  ordered = if @is_number_first { parts.reversed() } else { copy parts[..] }
+  "{@margins[0].text}{ordered.join("")}{@margins[1].text}"
+}
+
+test "any month and number gets just one ' on the sheets, and what only comes close gets none" (
+  drawn: DateLike,
+) {
+  set_time_limit(5m)
+  with_server(() => {
+    count_fifty_dollars()
+    for month in month_spellings.words() {
+      text = drawn.with_month(month)
+      expect cells_for(text) == List.filled(3, "'{text}")
+    }
+
+    other_words = ["ja", "janu", "mayor", "ajan", "septe", "jan jan", "_jan_", "j.an", "märch"]
+    date = drawn.with_month("jan")
+    near_misses = other_words.map(word => drawn.with_month(word))
+      + ["{date} B", "B {date}", "/{date}", "{date}.", "1 {date} 1"]
+    for text in near_misses { expect cells_for(text) == List.filled(3, text) }
+  })
+}
+
 const tomorrow = "/days/2027-03-02"
 
 fn carry_over(from: Str, day: Str, client: TestClient = manager()) -> Reply {

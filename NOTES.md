@@ -67,6 +67,5 @@
 - A screen may get one event for several entries that were made close together.
 - One name in the token lists may have 100 streams open, and the next gets 429.
 - The day's sheet has a column for each run in which anyone was counted, and a blank where a shearer wasn't.
-- On both sheets, a name or a class that a spreadsheet would run as a formula, or change as it would 007,
-  gets a ' before it, and so does a formula that follows a comma in one.
+- On both sheets, a formula that follows a comma in a name or a class gets a ' before it too.
 - The server doesn't start without both lists of tokens, or if a token is in both.

@@ -108,6 +108,13 @@ A sign-off's refusals, in order, are 404 `no_shearers` if the day has none and w
 
 A missing or bad date, `to` before `from`, or more than 31 dates gets 400. A day is skipped only if it has no shearers and was never signed off, and if that's all of them it's 404 `no_shearers`. If any other day is open, it's 409 `not_signed_off`, which names the earliest. So a reopened day stops the sheet even if everyone has been taken off it. Once it's signed off again it has no rows, like any day with no sheep.
 
+## Names in a spreadsheet
+On both sheets, a name or a class gets a ' before it if a spreadsheet would run it as a formula, or change it as it would 007. The board and the rates show it as typed.
+
+It also gets the ' if, apart from spaces at its ends, it's just an English month and a number in the digits 0 to 9, in either order, as "Jan 2", "MAR12" and "2-sept" are. The month is in full, its first three letters or "Sept", in any case. Between them there's nothing, or only spaces, -, / or full stops. That's the rule's limit: a spreadsheet may still take other text for a date or a time, such as "Jan 2, 2027", "2 Jan 27", "2 Mai" or "2 pm".
+
+No more than one ' is ever added before a name. If it was typed with a ' of its own and has a digit, as "'Jan 2" does, it still gets one, which keeps it apart from "Jan 2".
+
 ## What's proved, and what's tested
 The proofs cover what an entry does to a day, what can be saved, and the figures on the board and the sheets. Reading a request and sending its reply are only tested, and so is which spellings count as the same name or class (src/names.stet). The proofs assume that the store keeps what it's given, and say nothing of a request that's cut short.
 
@@ -158,7 +165,7 @@ On an open day, those rules wouldn't stop a new route from overwriting a count w
 - That everyone's pay is the same after a carry-over, that a day can't be carried over to itself, and that an old blank name doesn't stop a sign-off.
 - That a signed-off day's entries get `signed_off` ahead of any other refusal.
 - The order of the pay sheet's shearers and rows, which spelling it shows of a name or a class, its limit of 31 dates, and which open day is named.
-- The JSON and the CSV as they're sent, and that the screens are told of each entry.
+- The JSON and the CSV as they're sent, including which names and classes get a ', and that the screens are told of each entry.
 - Sign-in, and that confirmed entries survive races, crashes, power cuts and a full disk.
 - That retrying a saved entry changes nothing, with the clock set to years from 1900 to 2250, and with keys that cddc399 and 235f0eb saved.
 - How `replaces` is read from a request, and which values get 400.

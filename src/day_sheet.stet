@@ -6,6 +6,7 @@ import server/http { Request, Response, SignedIn }
 import server/sheets
 import server/verbs { Verbs }
 import ./board { Board, Place }
+import ./cells
 import ./state { database }
 import ./tally { Run }
 
@@ -32,13 +33,17 @@ fn download(_: SignedIn<Text>, request: Request, date: time.Date) -> Response {
 
 fn sheet_of(shown: Board) -> csv.Writer {
   // The sheet is given just those rows, in order.
-  claim csv.Writer.write_row.calls.size == shown.places.size + 1
-  claim before csv.Writer.write_row(_, cells) {
-    rows_of(shown).get(csv.Writer.write_row.calls.size) is some(row) and cells == row
+  claim csv.Writer.write_row_with_nulls.calls.size == shown.places.size + 1
+  claim before csv.Writer.write_row_with_nulls(_, given, _, _) {
+    rows_of(shown).get(csv.Writer.write_row_with_nulls.calls.size) is some(row) and given == row
   }
 
-  var sheet = csv.Writer.for_people(',', [:general, :general, :general, :words])
-  for row in rows_of(shown) { sheet.write_row(row) }
+  // There are no nulls, but only this call takes a format for each cell.
+  var sheet = csv.Writer.for_people(',')
+  for row in rows_of(shown) {
+    sheet.write_row_with_nulls(row, [], [:general, :general, :general, cells.format_of(row[3])])
+  }
+
   sheet
 }
 

@@ -1004,8 +1004,9 @@ data DateLike {
 }
 
 fn DateLike.with_month(self, month: Str) -> Text {
-  letters = List.filled_by(month.size, i => {
-    if @capitals[i % 9] { month[i..i + 1].upper_ascii() } else { Text(month[i..i + 1]) }
+  chars = month.char_list()
+  letters = List.filled_by(chars.size, i => {
+    if @capitals[i] { "{chars[i]}".upper_ascii() } else { "{chars[i]}" }
   })
 
   digits = "{if @has_zero { "0" } else { "" }}{@number}"

@@ -5,6 +5,7 @@ import time
 import server/http { Request, Response, SignedIn }
 import server/sheets
 import server/verbs { Verbs }
+import ./cells
 import ./pay { DatedDay, Line, Payslip, Shift }
 import ./state { State, database }
 
@@ -88,10 +89,18 @@ fn spelled(date: time.Date) -> error.Sentence {
 fn two_digits(number: Int) -> error.Sentence { "{number / 10}{number % 10}" }
 
 fn sheet_of(slips: [Payslip]) -> csv.Writer {
-  var sheet = csv.Writer.for_people(',', [:words, :general, :general, :words])
+  var sheet = csv.Writer.for_people(',')
   sheet.write_row(["shearer", "date", "sign-off", "class", "rate per 100", "sheep", "pay", "total"])
   for slip in slips {
-    for row in rows_of(slip) { sheet.write_row(row) }
+    name_format = cells.format_of(slip.shearer)
+    for row in rows_of(slip) {
+      // There are no nulls, but only this call takes a format for each cell.
+      sheet.write_row_with_nulls(
+        row,
+        [],
+        [name_format, :general, :general, cells.format_of(row[3])],
+      )
+    }
   }
 
   sheet

@@ -524,6 +524,27 @@ test "a rate needs no shearer, can be replaced, and is shown in order of run" {
   })
 }
 
+fn is_refused_saying(reply: Reply, field: Str, words: Str) -> Bool {
+  is_refused(reply, 400, "bad_request")
+    and reply.text_at("field") == field
+    and reply.text_at("message").contains(words)
+}
+
+test "a pasted name or class that has a hidden character is refused in words that say so" {
+  with_server(() => {
+    _ = add_shearer(2, "Hine")
+    before = [todays_board().body, todays_rates().body]
+    expect is_refused_saying(add_shearer(1, "Tama\u{200e}"), "shearer", "hidden character")
+    expect is_refused_saying(correct_name(2, "\u{202a}Hine\u{202c}"), "shearer", "hidden character")
+    expect is_refused_saying(set_rate(1, "ewes\t", 23_550), "class", "hidden character")
+    expect [todays_board().body, todays_rates().body] == before
+
+    too_long = add_shearer(1, "a".repeat(101))
+    expect is_refused_saying(too_long, "shearer", "must be 1 to 100 printable characters")
+    expect add_shearer(1, "Tama\u{200b}").status() == 204
+  })
+}
+
 test "a rate needs a real run, a class that could be a name, and a whole number of cents" {
   with_server(() => {
     for run in [0, 51] { expect set_rate(run, "ewes", 23_550).status() == 404 }

@@ -545,6 +545,37 @@ test "a pasted name or class that has a hidden character is refused in words tha
   })
 }
 
+fn expect_refused_as_name_and_class(text: Str, words: Str) {
+  expect is_refused_saying(add_shearer(1, text), "shearer", words)
+  expect is_refused_saying(correct_name(1, text), "shearer", words)
+  expect is_refused_saying(set_rate(1, text, 23_550), "class", words)
+}
+
+// It says to type a name afresh just when that would get it accepted.
+test "any unprintable character, anywhere in a name, is named unless the name has another fault" {
+  set_time_limit(5m)
+  unprintable = List
+    .filled_by(0x11_0000, code => Char.of(u32(code)))
+    .filter_map(char => char)
+    .filter(char => char.is_unsafe_to_print())
+  expect unprintable.has('\t') and unprintable.has('\u{200e}')
+
+  with_server(() => {
+    for char in unprintable {
+      for text in ["{char}T", "Ta{char}{char}ma R", "{"ā".repeat(100)}{char}"] {
+        expect_refused_as_name_and_class(text, "has a hidden character, and should be typed afresh")
+      }
+
+      for text in ["{char}", " {char} ", "\u{200b}{char}", "{"ā".repeat(101)}{char}"] {
+        expect_refused_as_name_and_class(text, "must be 1 to 100 printable characters")
+      }
+    }
+
+    expect_refused_as_name_and_class("", "must be 1 to 100 printable characters")
+    expect_refused_as_name_and_class("\u{200b}", "can't be blank")
+  })
+}
+
 test "a rate needs a real run, a class that could be a name, and a whole number of cents" {
   with_server(() => {
     for run in [0, 51] { expect set_rate(run, "ewes", 23_550).status() == 404 }

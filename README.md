@@ -82,6 +82,8 @@ Stands go from 1 to 100, runs from 1 to 50, counts and marks from 0 to 100,000, 
 
 A name can be on only one stand in a day, and is shown as typed. When names are compared, these five count as one character: ' (U+0027), ‘ (U+2018), ’ (U+2019), ʻ (U+02BB) and ʼ (U+02BC). So "O’Neil" gets 409 `name_taken` if "O'Neil" is on another stand, but "ONeil" doesn't. Other letters that look alike, such as a Latin and a Cyrillic T, stay different. A class is checked and compared as a name is.
 
+A name or a class with an unprintable character, such as a tab or a direction mark that came with pasted text, gets 400. If it would be accepted without those characters, the message says that it has a hidden character and should be typed afresh.
+
 A recount should name the disputed count in `replaces`, a whole number from 0 to 100,000, which may equal `count`. It's saved only if that's the run's latest count at that moment. Otherwise it gets 409 `count_changed` and changes nothing, though `empty_stand` and `not_counted` come first. Any other value but null gets 400, and a first count doesn't take `replaces`. The check has two limits:
 - A recount that leaves `replaces` out, or gives null, replaces whatever count is there.
 - Only the numbers are compared. A run that has gone from 50 to 52 and back to 50 matches 50, and so does the wrong stand, run or date if its count is 50 too.
@@ -160,7 +162,7 @@ On an open day, those rules wouldn't stop a new route from overwriting a count w
 
 **Only tested:**
 - That each route acts on the date, stand, run and value in the request, saves what the entry changed, sends the board, rates or sheet that was worked out, and refuses with the right code. (Once a route has handed on its date, it's proved that the entry is saved under that date.)
-- Which spellings are one name, including the five apostrophes, and which names are allowed.
+- Which spellings are one name, including the five apostrophes, which names are allowed, and what a refused one is told.
 - That a day which an older release saved with twin names still opens, takes counts and can be corrected.
 - That everyone's pay is the same after a carry-over, that a day can't be carried over to itself, and that an old blank name doesn't stop a sign-off.
 - That a signed-off day's entries get `signed_off` ahead of any other refusal.

@@ -21,7 +21,21 @@ fn is_name(text: Str) -> Bool {
 }
 
 // What a manager may enter. `Name` is wider, so that what older releases saved can still be read.
-pub type NewName = Name where not names.is_blank(it), "can't be blank"
+// This doesn't refine `Name`, whose message would then come first.
+pub type NewName = Text
+  where not needs_only_retyping(it), "has a hidden character, and should be typed afresh",
+    is_name(it), "must be 1 to 100 printable characters",
+    not names.is_blank(it), "can't be blank"
+
+// Whether it has unprintable characters, and would be accepted without them.
+fn needs_only_retyping(text: Str) -> Bool {
+  var printable = ""
+  for char in text.chars {
+    if not char.is_unsafe_to_print() { printable.push_char(char) }
+  }
+
+  printable != text and is_name(printable) and not names.is_blank(printable)
+}
 
 // Only the latest count of each run is kept, and no total, so a tally can't drift from its counts.
 pub data Shearer { name: Name, counts: Map<Run, Count> = Map(), penalty_marks: Marks = 0 }

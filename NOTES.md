@@ -1,10 +1,9 @@
 # Notes
 
 ## Open questions
-- **Should a carry-over be refused when it can't bring someone?** It was asked to put each shearer on the same
-  stand, but that would break rule 9 if his name is already on another stand that day. So he stays where he
-  is, the others are added, and it answers 204 without saying who was left out. The same goes for twin and
-  blank names that an older release saved (see the other rules).
+- **Should a name that was typed with its own ' get another on the sheets?** "Nothing gets a second '" is taken
+  to mean that the sheets never add two. A name typed as `'Jan 2` or `'007` still gets one added, as `''Jan 2`,
+  since otherwise it would look like the shearer `Jan 2`.
 
 ## Rules that must always hold
 1. A shearer's tally is the sum of the latest counts of his runs.
@@ -47,6 +46,8 @@
 - A name is shown as it was typed. A blank or twin name that an older release saved stays until it's corrected.
 - A blank name that an older release saved doesn't stop a sign-off, and all the blank names in a range are paid
   as one shearer.
+- A carry-over leaves out whoever it can't bring, adds the others, and answers 204 without saying who was left
+  out. A shearer whose name is already on another stand that day stays where he is.
 - A carry-over leaves a blank name behind. Of twin names, it brings just the one whose free stand is lowest.
 - A shearer whose stand is taken isn't carried over to another.
 - Correcting a name gives that stand's counts to the new name, so it isn't the way to change shearers.

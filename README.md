@@ -1,6 +1,6 @@
 # Shearing Shed Tally Board
 
-An HTTP service for a shearing shed. The manager enters what's counted out of each stand's pen after each run, screens follow the ranked board live, and the contractor downloads the pay for a job once its days are signed off.
+An HTTP service for a shearing shed. The manager enters what's counted out of each stand's pen after each run, screens follow the ranked board live, and the contractor downloads the pay for a job once its days are signed off. The screens have a client of their own, and the service has no page.
 
 ## Running it
 Managers enter counts, and readers (the screens and the contractor) only look. Each setting is a comma-separated list of `name:token`. Use long random tokens in place of these.
@@ -78,7 +78,7 @@ Each path in this table begins with `/days/DATE`. Only a manager may use the fir
 | `GET /tallies.csv` | | The day's sheet: the board as CSV, with a column for each run |
 | `GET /rates` | | `{"signed_off": false, "sign_offs": 0, "rates": [{"run": 1, "class": "ewes", "cents_per_100": 23550}]}`, in order of run |
 
-Stands go from 1 to 100, runs from 1 to 50, counts and marks from 0 to 100,000, and rates from 0 to 1,000,000 cents. A refusal looks like `{"error":"already_counted","message":"…"}`. `GET /healthz` needs no token.
+Stands go from 1 to 100, runs from 1 to 50, counts and marks from 0 to 100,000, and rates from 0 to 1,000,000 cents. A refusal looks like `{"error":"already_counted","message":"…"}`. Every route needs a token, even to read, except `GET /healthz`.
 
 A name can be on only one stand in a day, and is shown as typed. When names are compared, these five count as one character: ' (U+0027), ‘ (U+2018), ’ (U+2019), ʻ (U+02BB) and ʼ (U+02BC). So "O’Neil" gets 409 `name_taken` if "O'Neil" is on another stand, but "ONeil" doesn't. Other letters that look alike, such as a Latin and a Cyrillic T, stay different. A class is checked and compared as a name is.
 

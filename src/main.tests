@@ -3,45 +3,25 @@ import csv
 import json
 import random
 import tasks
-import time
 import server/access_test { Customer }
 import server/request_search
 import server/scenarios { OpenStream, Reply, TestClient, anonymous, as_user, kill, start }
 import ./board { Board }
+import ./scenes/helpers/requests {
+  add_shearer, carry_over, correct_name, count_out, day_sheet_rows, gang_on, get_pay, is_refused,
+  is_refused_naming, manager, next_board, pay_rows, reader, recount, recount_replacing, reopen,
+  set_marks, set_rate, sign_off, summary, today, todays_board, todays_rates, todays_reads, tomorrow,
+  under_key,
+}
+import ./scenes/helpers/sample_days {
+  count_fifty_dollars, count_first_day, count_tama_and_hine, rate_first_day, sign_off_first_day,
+  sign_off_gang,
+}
+import ./scenes/helpers/server {
+  Stop, manager_token, reader_token, restart_after, set_clock, with_server, with_server_on,
+}
 
 with scenarios
-
-const manager_token = "the-managers-long-token"
-const reader_token = "the-screens-long-token"
-const today = "/days/2027-03-01"
-
-fn with_server(scene: fn()) { with_server_on([], scene) }
-
-// `files` are on the disk before the server starts.
-fn with_server_on(files: [(Str, [u8])], autostart: Bool = true, scene: fn()) {
-  tokens = ["MANAGER_TOKENS=mere:{manager_token}", "READER_TOKENS=wall:{reader_token}"]
-  scenarios.run(main, autostart, settings: tokens, files: files, scene)
-}
-
-fn manager() -> TestClient {
-  as_user("mere").with_header("authorization", "Bearer {manager_token}")
-}
-
-fn reader() -> TestClient {
-  as_user("wall").with_header("authorization", "Bearer {reader_token}")
-}
-
-fn add_shearer(stand: Int, name: Str, day: Str = today) -> Reply {
-  manager().post("{day}/stands", json.object().put("stand", stand).put("shearer", name).finish())
-}
-
-fn correct_name(stand: Int, name: Str, day: Str = today) -> Reply {
-  manager().put("{day}/stands/{stand}/name", json.object().put("shearer", name).finish())
-}
-
-fn is_refused(reply: Reply, status: Int, code: Str) -> Bool {
-  reply.status() == status and reply.text_at("error") == code
-}
 
 test "a stand has one shearer and a shearer one stand, even after a crash" {
   with_server(() => {
@@ -121,12 +101,6 @@ test "only a manager adds a shearer" {
   })
 }
 
-fn count_out(stand: Int, run: Int, count: Int, day: Str = today) -> Reply {
-  manager().post("{day}/stands/{stand}/runs/{run}/count", "\{\"count\":{count}}")
-}
-
-fn todays_board() -> Reply { reader().get("{today}/board") }
-
 test "a tally is the sum of the runs, in whatever order they're entered" {
   with_server(() => {
     _ = add_shearer(1, "Tama")
@@ -152,10 +126,6 @@ test "a count that's negative, repeated or for an empty stand changes nothing" {
     expect is_refused(count_out(2, 1, 53), 404, "empty_stand")
     expect todays_board().body == before
   })
-}
-
-fn recount(stand: Int, run: Int, count: Int, client: TestClient = manager()) -> Reply {
-  client.post("{today}/stands/{stand}/runs/{run}/recount", "\{\"count\":{count}}")
 }
 
 test "a recount replaces the count, and can itself be recounted" {
@@ -198,24 +168,6 @@ test "a late retry of a recount doesn't undo the next one" {
     expect recount(1, 1, 51, retrying).status() == 204
     expect todays_board().int_at("places.0.tally") == 52
   })
-}
-
-fn recount_replacing(
-  stand: Int,
-  run: Int,
-  count: Int,
-  replaces: Int,
-  client: TestClient = manager(),
-) -> Reply {
-  body = json.object().put("count", count).put("replaces", replaces).finish()
-  client.post("{today}/stands/{stand}/runs/{run}/recount", body)
-}
-
-// Tama is on stand 1 with 50 in run 1, and Hine is on stand 2 with 51.
-fn count_tama_and_hine() {
-  for (stand, name, count) in [(1, "Tama", 50), (2, "Hine", 51)] {
-    expect add_shearer(stand, name).status() == 204 and count_out(stand, 1, count).status() == 204
-  }
 }
 
 test "a recount that comes late, or to the wrong stand, is refused and leaves the right count" {
@@ -291,17 +243,6 @@ test "a run that has come back to its first count matches that count" {
   })
 }
 
-fn set_marks(stand: Int, marks: Int, day: Str = today) -> Reply {
-  manager().put("{day}/stands/{stand}/penalty-marks", "\{\"penalty_marks\":{marks}}")
-}
-
-// A board in short, as in "1 Tama 52, 2 Bruce 50".
-fn summary(shown: Reply) -> Text {
-  json.decode<Board>(shown.body).places
-    .map(place => "{place.rank} {place.shearer} {place.tally}")
-    .join(", ")
-}
-
 test "the board is ordered by tally, then penalty marks, then stand" {
   with_server(() => {
     for (stand, name) in [(10, "Hine"), (2, "Bruce"), (1, "Tama")] { _ = add_shearer(stand, name) }
@@ -324,12 +265,6 @@ test "penalty marks are set as a total, and are never negative" {
     expect is_refused(set_marks(2, 1), 404, "empty_stand")
     expect todays_board().int_at("places.0.penalty_marks") == 1
   })
-}
-
-// What a screen shows next: it waits for an event, and then reads the board.
-fn next_board(screen: OpenStream) -> Reply {
-  expect screen.next(500ms).header("event") == "changed"
-  todays_board()
 }
 
 // Acts as a screen until its stream goes quiet, and returns the last board that it read.
@@ -401,10 +336,6 @@ test "one name may have 100 streams open, which doesn't shut out another" {
     _ = add_shearer(1, "Tama")
     for screen in screens { expect summary(next_board(screen)) == "1 Tama 0" }
   })
-}
-
-fn day_sheet_rows() -> List<Text> {
-  reader().get("{today}/tallies.csv").body.trim_prefix("\u{feff}").lines().map(line => Text(line))
 }
 
 test "the contractor's sheet has the latest counts, and a blank for a run that wasn't counted" {
@@ -492,19 +423,6 @@ test "a shearer can be taken off only while he has no sheep to his name" {
     expect is_refused(manager().delete("{today}/stands/1"), 404, "empty_stand")
   })
 }
-
-fn set_rate(
-  run: Int,
-  class: Str,
-  cents_per_100: Int,
-  day: Str = today,
-  client: TestClient = manager(),
-) -> Reply {
-  body = json.object().put("class", class).put("cents_per_100", cents_per_100).finish()
-  client.put("{day}/runs/{run}/rate", body)
-}
-
-fn todays_rates() -> Reply { reader().get("{today}/rates") }
 
 test "a rate needs no shearer, can be replaced, and is shown in order of run" {
   with_server(() => {
@@ -596,32 +514,6 @@ test "a rate needs a real run, a class that could be a name, and a whole number 
     expect todays_rates().json_at("rates") == "[]"
     expect set_rate(1, "ā".repeat(100), 23_550).status() == 204
   })
-}
-
-fn sign_off(day: Str = today, client: TestClient = manager()) -> Reply {
-  client.post("{day}/sign-off", "")
-}
-
-fn reopen(client: TestClient = manager()) -> Reply { client.delete("{today}/sign-off") }
-
-fn is_refused_naming(reply: Reply, code: Str, named: Str) -> Bool {
-  is_refused(reply, 409, code) and reply.text_at("message").contains(named)
-}
-
-// Tama is on stand 1 with 51, 53 and 61, and has 2 marks. Hine is on stand 2 with 51, 48, 0 and 0.
-fn count_first_day() {
-  count_tama_and_hine()
-  _ = recount(1, 1, 51)
-  _ = set_marks(1, 2)
-  for (stand, run, count) in [(1, 2, 53), (1, 3, 61), (2, 2, 48), (2, 3, 0), (2, 4, 0)] {
-    expect count_out(stand, run, count).status() == 204
-  }
-}
-
-fn rate_first_day() {
-  for (run, class, cents) in [(1, "ewes", 23_550), (2, "Ewes", 23_550), (3, "lambs", 21_025)] {
-    expect set_rate(run, class, cents).status() == 204
-  }
 }
 
 test "a day can't be signed off until it has a shearer, and a rate for each run with sheep" {
@@ -724,17 +616,6 @@ test "a reopened day takes corrections, and isn't closed by a retry of its sign-
   })
 }
 
-// Sets the server's clock to the start of a date.
-fn set_clock(date: Str) {
-  midnight = time.parse("{date}T00:00:00Z") else panic("that's a date")
-
-  // It goes in two halves, since a scene's disk can't move its files' dates by over 292 years.
-  scenarios.move_clock((midnight - Clock.now()) / 2)
-  scenarios.move_clock(midnight - Clock.now())
-}
-
-fn under_key(key: Str) -> TestClient { manager().with_header("idempotency-key", key) }
-
 fn expect_retries_change_nothing() {
   expect recount_replacing(1, 1, count: 51, replaces: 50, client: under_key("a")).status() == 204
   expect recount(1, 1, 52, under_key("b")).status() == 204
@@ -819,21 +700,6 @@ test "a day that was saved with twin names is open, and is signed off once they'
     expect correct_name(2, "O’Neil J").status() == 204 and sign_off().status() == 204
     expect pay_rows("2027-03-01", "2027-03-01").is_empty()
   })
-}
-
-fn get_pay(from: Str, to: Str) -> Reply { reader().get("/pay.csv?from={from}&to={to}") }
-
-// The rows below the pay sheet's headings.
-fn pay_rows(from: Str, to: Str) -> List<Text> {
-  rows = get_pay(from, to).body.trim_prefix("\u{feff}").lines().map(line => Text(line))
-  expect rows[0] == "shearer,date,sign-off,class,rate per 100,sheep,pay,total"
-  copy rows[1..]
-}
-
-fn sign_off_first_day() {
-  count_first_day()
-  rate_first_day()
-  expect sign_off().status() == 204
 }
 
 test "the pay sheet has a row for each class and rate, and each shearer's total on his last" {
@@ -1084,32 +950,6 @@ test "any month and number gets just one ' on the sheets, and what only comes cl
       + ["{date} B", "B {date}", "/{date}", "{date}.", "1 {date} 1"]
     for text in near_misses { expect cells_for(text) == List.filled(3, text) }
   })
-}
-
-const tomorrow = "/days/2027-03-02"
-
-fn carry_over(from: Str, day: Str, client: TestClient = manager()) -> Reply {
-  client.post("{day}/carry-over", json.object().put("from", from).finish())
-}
-
-// Who is on which stand, in ranking order, as in "Tama on 1, Hine on 2".
-fn gang_on(day: Str) -> Text {
-  json.decode<Board>(reader().get("{day}/board").body).places
-    .map(place => "{place.shearer} on {place.stand}")
-    .join(", ")
-}
-
-// Tama is on stand 1 with 51 and 2 marks, Hine on 2 with 48, and O’Neil on 5 with no count.
-fn sign_off_gang() {
-  for (stand, name) in [(1, "Tama"), (2, "Hine"), (5, "O’Neil")] { _ = add_shearer(stand, name) }
-  for (stand, count) in [(1, 51), (2, 48)] { _ = count_out(stand, 1, count) }
-  _ = set_marks(1, 2)
-  _ = set_rate(1, "ewes", 23_550)
-  expect sign_off().status() == 204
-}
-
-fn todays_reads() -> List<Text> {
-  [todays_board().body, todays_rates().body, get_pay("2027-03-01", "2027-03-01").body]
 }
 
 test "a carry-over brings the names and nothing else, and leaves the other day as it was" {
@@ -1422,13 +1262,6 @@ test "a count with no rate and a sign-off that race aren't both saved" {
       expect is_refused(counted, 409, "signed_off") and signed.status() == 204
     }
   })
-}
-
-// Tama has 50 sheep in run 1, at a dollar each.
-fn count_fifty_dollars() {
-  _ = add_shearer(1, "Tama")
-  _ = count_out(1, 1, 50)
-  _ = set_rate(1, "ewes", 10_000)
 }
 
 test "a pay sheet that races a correction shows each sign-off with its own counts" {
@@ -1834,6 +1667,7 @@ fn Model.sheet(self, day: ShedDay) -> List<List<Text>> {
 }
 
 data ModelRate { run: Int, class: Text, cents_per_100: Int }
+
 data ModelRates is json.Json { signed_off: Bool, sign_offs: Int, rates: List<ModelRate> }
 
 fn Model.rates(self, day: ShedDay) -> ModelRates {
@@ -1936,18 +1770,6 @@ fn connect_screens() -> List<OpenStream> {
   screens = ShedDay.all.map(day => reader().stream("/days/{day.date}/live"))
   for screen in screens { expect screen.next(500ms).header("event") == "changed" }
   screens
-}
-
-type Stop = shutdown | crash | power_cut
-
-fn restart_after(stop: Stop) {
-  match stop {
-    :shutdown => scenarios.send_sigterm()
-    :crash => kill()
-    :power_cut => scenarios.power_loss()
-  }
-
-  start([])
 }
 
 // An entry, and how the server is stopped just after its reply, if it is.

@@ -9,7 +9,7 @@ import server/scenarios { OpenStream, Reply, TestClient, anonymous, as_user, kil
 import ./board { Board }
 import ./scenes/helpers/requests {
   add_shearer, carry_over, correct_name, count_out, day_sheet_rows, gang_on, get_pay, is_refused,
-  is_refused_naming, manager, next_board, pay_rows, reader, recount, recount_replacing, reopen,
+  is_refused_naming, manager, next_board, pay_rows, reader, recount, remove_shearer, reopen,
   set_marks, set_rate, sign_off, summary, today, todays_board, todays_rates, todays_reads, tomorrow,
   under_key,
 }
@@ -30,7 +30,7 @@ test "a stand has one shearer and a shearer one stand, even after a crash" {
     start([])
     expect is_refused(add_shearer(1, "Bruce"), 409, "stand_taken")
     expect is_refused(add_shearer(2, " TAMA"), 409, "name_taken")
-    expect manager().post("/days/2027-03-02/stands", `{"stand":1,"shearer":"Tama"}`).status() == 204
+    expect add_shearer(1, "Tama", tomorrow).status() == 204
   })
 }
 
@@ -38,7 +38,7 @@ test "a shearer needs a real date, stand and name" {
   with_server(() => {
     for stand in [-1, 0, 101] { expect add_shearer(stand, "Tama").status() == 400 }
     for name in ["", " ", "a\nb", "ā".repeat(101)] { expect add_shearer(1, name).status() == 400 }
-    expect manager().post("/days/2027-02-30/stands", `{"stand":1,"shearer":"Tama"}`).status() == 404
+    expect add_shearer(1, "Tama", "/days/2027-02-30").status() == 404
     expect add_shearer(100, "ā".repeat(100)).status() == 204
   })
 }
@@ -95,9 +95,8 @@ test "a day that was saved with twin names opens, takes counts and can be correc
 
 test "only a manager adds a shearer" {
   with_server(() => {
-    body = `{"stand":1,"shearer":"Tama"}`
-    expect anonymous().post("{today}/stands", body).status() == 401
-    expect reader().post("{today}/stands", body).status() == 403
+    expect add_shearer(1, "Tama", client: anonymous()).status() == 401
+    expect add_shearer(1, "Tama", client: reader()).status() == 403
   })
 }
 
@@ -161,11 +160,11 @@ test "a late retry of a recount doesn't undo the next one" {
   with_server(() => {
     _ = add_shearer(1, "Tama")
     _ = count_out(1, 1, 50)
-    retrying = manager().with_header("idempotency-key", "first-recount")
-    expect recount(1, 1, 51, retrying).status() == 204
+    retrying = under_key("first-recount")
+    expect recount(1, 1, 51, client: retrying).status() == 204
     expect recount(1, 1, 52).status() == 204
     scenarios.wait(delay)
-    expect recount(1, 1, 51, retrying).status() == 204
+    expect recount(1, 1, 51, client: retrying).status() == 204
     expect todays_board().int_at("places.0.tally") == 52
   })
 }
@@ -173,45 +172,44 @@ test "a late retry of a recount doesn't undo the next one" {
 test "a recount that comes late, or to the wrong stand, is refused and leaves the right count" {
   with_server(() => {
     count_tama_and_hine()
-    first = manager().with_header("idempotency-key", "first")
-    expect recount_replacing(1, 1, count: 52, replaces: 50, client: first).status() == 204
+    first = under_key("first")
+    expect recount(1, 1, count: 52, replaces: 50, client: first).status() == 204
     expect summary(todays_board()) == "1 Tama 52, 2 Hine 51"
 
     screen = reader().stream("{today}/live")
     _ = next_board(screen)
-    late = manager().with_header("idempotency-key", "late")
-    stale = recount_replacing(1, 1, count: 51, replaces: 50, client: late)
+    late = under_key("late")
+    stale = recount(1, 1, count: 51, replaces: 50, client: late)
     expect is_refused(stale, 409, "count_changed")
-    expect is_refused(recount_replacing(2, 1, count: 53, replaces: 52), 409, "count_changed")
+    expect is_refused(recount(2, 1, count: 53, replaces: 52), 409, "count_changed")
     expect screen.read_for(1m).is_empty()
     expect summary(todays_board()) == "1 Tama 52, 2 Hine 51"
     expect day_sheet_rows()[1..] == ["2027-03-01,1,1,Tama,52,0,52", "2027-03-01,2,2,Hine,51,0,51"]
 
-    expect recount_replacing(1, 1, count: 53, replaces: 52).status() == 204
+    expect recount(1, 1, count: 53, replaces: 52).status() == 204
     restart_after(:shutdown)
-    expect recount_replacing(1, 1, count: 52, replaces: 50, client: first).status() == 204
+    expect recount(1, 1, count: 52, replaces: 50, client: first).status() == 204
     expect summary(todays_board()) == "1 Tama 53, 2 Hine 51"
   })
 }
-
-fn send_recount(body: Str) -> Reply { manager().post("{today}/stands/1/runs/1/recount", body) }
 
 test "only a recount of a counted run can name a count, which has to be a real one" {
   with_server(() => {
     count_tama_and_hine()
     _ = recount(1, 1, 53)
     before = todays_board().body
-    expect is_refused(recount_replacing(1, 2, count: 54, replaces: 53), 409, "not_counted")
-    expect is_refused(recount_replacing(3, 1, count: 54, replaces: 53), 404, "empty_stand")
+    expect is_refused(recount(1, 2, count: 54, replaces: 53), 409, "not_counted")
+    expect is_refused(recount(3, 1, count: 54, replaces: 53), 404, "empty_stand")
     first_count = manager().post("{today}/stands/1/runs/2/count", `{"count":54,"replaces":53}`)
     expect first_count.status() == 400
 
     for replaces in ["-1", "100001", `"53"`, `""`, "53.5", "true", "[53]", "\{}"] {
-      expect send_recount("\{\"count\":54,\"replaces\":{replaces}}").status() == 400
+      body = "\{\"count\":54,\"replaces\":{replaces}}"
+      expect manager().post("{today}/stands/1/runs/1/recount", body).status() == 400
     }
 
     for replaces in [0, 100_000] {
-      expect is_refused(recount_replacing(1, 1, 54, replaces), 409, "count_changed")
+      expect is_refused(recount(1, 1, 54, replaces), 409, "count_changed")
     }
 
     expect todays_board().body == before
@@ -223,11 +221,11 @@ test "a recount needn't name a count, and may name the one that it confirms" {
   with_server(() => {
     count_tama_and_hine()
     _ = recount(1, 1, 53)
-    expect send_recount(unnamed).status() == 204
+    expect manager().post("{today}/stands/1/runs/1/recount", unnamed).status() == 204
     expect summary(todays_board()) == "1 Hine 51, 2 Tama 49"
 
     before = todays_board().body
-    expect recount_replacing(1, 1, count: 49, replaces: 49).status() == 204
+    expect recount(1, 1, count: 49, replaces: 49).status() == 204
     expect todays_board().body == before
   })
 }
@@ -236,7 +234,7 @@ test "a run that has come back to its first count matches that count" {
   with_server(() => {
     count_tama_and_hine()
     for (count, replaces) in [(52, 50), (50, 52), (49, 50)] {
-      expect recount_replacing(1, 1, count, replaces).status() == 204
+      expect recount(1, 1, count, replaces).status() == 204
     }
 
     expect summary(todays_board()) == "1 Hine 51, 2 Tama 49"
@@ -308,7 +306,7 @@ test "a screen hears nothing of a refused entry or of another day" {
     screen = reader().stream("{today}/live")
     _ = screen.next(1s)
     _ = count_out(1, 1, 50)
-    _ = manager().post("/days/2027-03-02/stands", `{"stand":1,"shearer":"Tama"}`)
+    _ = add_shearer(1, "Tama", tomorrow)
     expect screen.read_for(1m).is_empty()
   })
 }
@@ -395,17 +393,9 @@ test "a corrected name keeps its counts and marks, and can't be another shearer'
     for (stand, name) in [(1, "tama"), (2, "Bruce")] { _ = add_shearer(stand, name) }
     _ = count_out(1, 1, 50)
     _ = set_marks(1, 2)
-    expect manager().put("{today}/stands/1/name", `{"shearer":"Tama"}`).status() == 204
-    expect is_refused(
-      manager().put("{today}/stands/1/name", `{"shearer":"bruce"}`),
-      409,
-      "name_taken",
-    )
-    expect is_refused(
-      manager().put("{today}/stands/3/name", `{"shearer":"Hine"}`),
-      404,
-      "empty_stand",
-    )
+    expect correct_name(1, "Tama").status() == 204
+    expect is_refused(correct_name(1, "bruce"), 409, "name_taken")
+    expect is_refused(correct_name(3, "Hine"), 404, "empty_stand")
     expect summary(todays_board()) == "1 Tama 50, 2 Bruce 0"
     expect todays_board().int_at("places.0.penalty_marks") == 2
   })
@@ -415,12 +405,12 @@ test "a shearer can be taken off only while he has no sheep to his name" {
   with_server(() => {
     for (stand, name) in [(1, "Tama"), (2, "Bruce")] { _ = add_shearer(stand, name) }
     _ = count_out(1, 1, 1)
-    expect is_refused(manager().delete("{today}/stands/1"), 409, "has_sheep")
+    expect is_refused(remove_shearer(1), 409, "has_sheep")
 
     _ = recount(1, 1, 0)
-    expect manager().delete("{today}/stands/1").status() == 204
+    expect remove_shearer(1).status() == 204
     expect summary(todays_board()) == "1 Bruce 0"
-    expect is_refused(manager().delete("{today}/stands/1"), 404, "empty_stand")
+    expect is_refused(remove_shearer(1), 404, "empty_stand")
   })
 }
 
@@ -556,8 +546,8 @@ test "a signed-off day refuses every entry ahead of other refusals, but not a sa
   with_server(() => {
     count_first_day()
     rate_first_day()
-    retrying = manager().with_header("idempotency-key", "recount")
-    expect recount(1, 1, 51, retrying).status() == 204
+    retrying = under_key("recount")
+    expect recount(1, 1, 51, client: retrying).status() == 204
     screen = reader().stream("{today}/live")
     before = next_board(screen).body
     tallies = day_sheet_rows()
@@ -572,11 +562,11 @@ test "a signed-off day refuses every entry ahead of other refusals, but not a sa
         add_shearer(stand, "Wi"),
         add_shearer(stand, "Hine"),
         correct_name(stand, "Tama R"),
-        manager().delete("{today}/stands/{stand}"),
+        remove_shearer(stand),
         count_out(stand, 1, 50),
         count_out(stand, 4, 50),
         recount(stand, 1, 50),
-        recount_replacing(stand, 1, count: 50, replaces: 49),
+        recount(stand, 1, count: 50, replaces: 49),
         set_marks(stand, 0),
         set_rate(1, "ewes", 23_550),
         sign_off(),
@@ -585,7 +575,7 @@ test "a signed-off day refuses every entry ahead of other refusals, but not a sa
     }
 
     expect count_out(1, 4, -1).status() == 400
-    expect recount(1, 1, 51, retrying).status() == 204
+    expect recount(1, 1, 51, client: retrying).status() == 204
     expect screen.read_for(1m).is_empty()
 
     restart_after(:power_cut)
@@ -600,28 +590,27 @@ test "a reopened day takes corrections, and isn't closed by a retry of its sign-
     count_first_day()
     rate_first_day()
     expect is_refused(reopen(), 409, "not_signed_off")
-    signing = manager().with_header("idempotency-key", "sign-off")
-    reopening = manager().with_header("idempotency-key", "reopen")
+    signing = under_key("sign-off")
+    reopening = under_key("reopen")
     expect sign_off(client: signing).status() == 204
 
-    expect reopen(reader()).status() == 403
-    expect reopen(reopening).status() == 204
+    expect reopen(client: reader()).status() == 403
+    expect reopen(client: reopening).status() == 204
     expect is_refused(reopen(), 409, "not_signed_off")
     expect sign_off(client: signing).status() == 204
     expect todays_rates().body.starts_with(`{"signed_off":false,"sign_offs":1,`)
 
     expect recount(2, 2, 49).status() == 204 and sign_off().status() == 204
-    expect reopen(reopening).status() == 204
+    expect reopen(client: reopening).status() == 204
     expect todays_rates().body.starts_with(`{"signed_off":true,"sign_offs":2,`)
   })
 }
 
 fn expect_retries_change_nothing() {
-  expect recount_replacing(1, 1, count: 51, replaces: 50, client: under_key("a")).status() == 204
-  expect recount(1, 1, 52, under_key("b")).status() == 204
-  expect reopen(under_key("c")).status() == 204
-  reused = under_key("a").post("{tomorrow}/stands/1/runs/1/count", `{"count":50}`)
-  expect is_refused(reused, 409, "key_reused")
+  expect recount(1, 1, count: 51, replaces: 50, client: under_key("a")).status() == 204
+  expect recount(1, 1, 52, client: under_key("b")).status() == 204
+  expect reopen(client: under_key("c")).status() == 204
+  expect is_refused(count_out(1, 1, 50, tomorrow, under_key("a")), 409, "key_reused")
   expect summary(todays_board()) == "1 Tama 53"
   expect todays_rates().body.starts_with(`{"signed_off":true,"sign_offs":2,`)
 }
@@ -630,9 +619,10 @@ test "setting a clock that started in 1970 doesn't let a retry undo a newer entr
   with_server(() => {
     set_clock("1970-01-01")
     count_fifty_dollars()
-    expect recount_replacing(1, 1, count: 51, replaces: 50, client: under_key("a")).status() == 204
-    expect recount(1, 1, 52, under_key("b")).status() == 204 and recount(1, 1, 53).status() == 204
-    expect sign_off().status() == 204 and reopen(under_key("c")).status() == 204
+    expect recount(1, 1, count: 51, replaces: 50, client: under_key("a")).status() == 204
+    expect recount(1, 1, 52, client: under_key("b")).status() == 204
+      and recount(1, 1, 53).status() == 204
+    expect sign_off().status() == 204 and reopen(client: under_key("c")).status() == 204
     expect sign_off().status() == 204
     expect todays_board().header("date").contains("01 Jan 1970")
 
@@ -676,9 +666,9 @@ fn with_old_key(upgraded_on: Str, scene: fn()) {
 }
 
 fn expect_old_key_is_kept() {
-  expect recount(1, 1, 51, under_key("k")).status() == 204
+  expect recount(1, 1, 51, client: under_key("k")).status() == 204
   expect summary(todays_board()) == "1 Tama 52"
-  expect is_refused(recount(1, 1, 53, under_key("k")), 409, "key_reused")
+  expect is_refused(recount(1, 1, 53, client: under_key("k")), 409, "key_reused")
 }
 
 test "a key that an earlier release saved still works 60 days after the upgrade" {
@@ -812,7 +802,7 @@ fn empty_a_paid_day() {
 
   expect pay_rows("2027-03-01", "2027-03-02")[1].ends_with(",211.95")
   expect reopen().status() == 204 and recount(1, 1, 0).status() == 204
-  expect manager().delete("{today}/stands/1").status() == 204
+  expect remove_shearer(1).status() == 204
 }
 
 test "a reopened day stops the pay sheet even when everyone has been taken off it" {
@@ -840,7 +830,7 @@ test "an emptied day can be signed off again, unlike one that never was, and the
 
     third = "/days/2027-03-03"
     expect add_shearer(1, "Wi", third).status() == 204
-    expect manager().delete("{third}/stands/1").status() == 204
+    expect remove_shearer(1, third).status() == 204
     expect is_refused(sign_off(third), 404, "no_shearers")
     expect is_refused(get_pay("2027-03-03", "2027-03-03"), 404, "no_shearers")
     expect pay_rows("2027-03-01", "2027-03-03") == [paid]
@@ -960,7 +950,7 @@ test "a carry-over brings the names and nothing else, and leaves the other day a
     expect screen.next(500ms).header("event") == "changed"
 
     expect carry_over("2027-03-01", tomorrow, reader()).status() == 403
-    keyed = manager().with_header("idempotency-key", "carry")
+    keyed = under_key("carry")
     expect carry_over("2027-03-01", tomorrow, keyed).status() == 204
     expect screen.next(500ms).header("event") == "changed"
 
@@ -977,9 +967,9 @@ test "a carry-over brings the names and nothing else, and leaves the other day a
 test "a shearer who was taken off comes back with a new carry-over, but not with a retry" {
   with_server(() => {
     sign_off_gang()
-    keyed = manager().with_header("idempotency-key", "carry")
+    keyed = under_key("carry")
     expect carry_over("2027-03-01", tomorrow, keyed).status() == 204
-    expect manager().delete("{tomorrow}/stands/5").status() == 204
+    expect remove_shearer(5, tomorrow).status() == 204
 
     expect carry_over("2027-03-01", tomorrow, keyed).status() == 204
     expect gang_on(tomorrow) == "Tama on 1, Hine on 2"
@@ -1095,10 +1085,8 @@ test "when sixteen recounts of one count are sent at once, just one is saved" {
   with_server(() => {
     count_tama_and_hine()
     _ = recount(1, 1, 49)
-    replies = simulate(
-      only: [],
-      () => tasks.map_index(16, i => recount_replacing(1, 1, count: 60 + i, replaces: 49)),
-    )
+    replies =
+      simulate(only: [], () => tasks.map_index(16, i => recount(1, 1, count: 60 + i, replaces: 49)))
 
     saved = replies.find_where(reply => reply.status() == 204) else panic("none was saved")
     expect replies.count(reply => is_refused(reply, 409, "count_changed")) == 15
@@ -1111,10 +1099,7 @@ test "when two managers put one name on two stands, only one of them gets it" {
     _ = add_shearer(1, "Bruce")
     (added, renamed) = simulate(
       only: [],
-      () => tasks.all(
-        () => add_shearer(2, "Tama"),
-        () => manager().put("{today}/stands/1/name", `{"shearer":"TAMA"}`),
-      ),
+      () => tasks.all(() => add_shearer(2, "Tama"), () => correct_name(1, "TAMA")),
     )
 
     if added.status() == 204 {
@@ -1130,10 +1115,8 @@ test "when two managers put one name on two stands, only one of them gets it" {
 test "a shearer who is taken off while his pen is counted out loses no confirmed count" {
   with_server(() => {
     _ = add_shearer(1, "Tama")
-    (counted, removed) = simulate(
-      only: [],
-      () => tasks.all(() => count_out(1, 1, 50), () => manager().delete("{today}/stands/1")),
-    )
+    (counted, removed) =
+      simulate(only: [], () => tasks.all(() => count_out(1, 1, 50), () => remove_shearer(1)))
 
     if counted.status() == 204 {
       expect is_refused(removed, 409, "has_sheep")
@@ -1172,23 +1155,23 @@ test "whatever fails, a confirmed count is kept and a retry doesn't add to it" {
   with_server(() => {
     _ = add_shearer(1, "Tama")
     _ = count_out(1, 1, 50)
-    (recounted, counted) =
-      simulate(() => tasks.all(() => retried("1/recount", 52), () => retried("2/count", 10)))
+    recounting = under_key("recount")
+    counting = under_key("count")
+    (recounted, counted) = simulate(
+      () => tasks.all(
+        () => recount(1, 1, 52, client: recounting),
+        () => count_out(1, 2, 10, client: counting),
+      )
+    )
 
     runs = todays_board().json_at("places.0.runs")
     if recounted.end is :status(204) { expect runs.contains(`{"run":1,"count":52}`) }
     if counted.end is :status(204) { expect runs.contains(`{"run":2,"count":10}`) }
 
-    expect retried("1/recount", 52).status() == 204 and retried("2/count", 10).status() == 204
+    expect recount(1, 1, 52, client: recounting).status() == 204
+    expect count_out(1, 2, 10, client: counting).status() == 204
     expect summary(todays_board()) == "1 Tama 62"
   })
-}
-
-// Sends an entry for stand 1, under an idempotency key that's the same each time.
-fn retried(run_path: Str, count: Int) -> Reply {
-  manager()
-    .with_header("idempotency-key", run_path)
-    .post("{today}/stands/1/runs/{run_path}", "\{\"count\":{count}}")
 }
 
 // Which of the numbers 50 to 54 a recount names.
@@ -1203,11 +1186,13 @@ test "however recounts race, fail and are retried, each replaces only the count 
   with_server(() => {
     _ = add_shearer(1, "Tama")
     _ = count_out(1, 1, 50)
-    first_tries = simulate(() => tasks.map_index(4, i => retried_recount(51 + i, named[i])))
+    clients = List.filled_by(4, i => under_key("to-{51 + i}"))
+    first_tries =
+      simulate(() => tasks.map_index(4, i => recount(1, 1, 51 + i, named[i], client: clients[i])))
 
     var saved = Map<Int, Int>()
     for i, first_try in first_tries {
-      retry = retried_recount(51 + i, named[i])
+      retry = recount(1, 1, 51 + i, named[i], client: clients[i])
       if first_try.end is :status(204) or retry.status() == 204 {
         expect retry.status() == 204 and not saved.has(named[i])
         saved[named[i]] = 51 + i
@@ -1222,10 +1207,6 @@ test "however recounts race, fail and are retried, each replaces only the count 
     expect saved.is_empty()
     expect todays_board().int_at("places.0.tally") == latest
   })
-}
-
-fn retried_recount(count: Int, replaces: Int) -> Reply {
-  recount_replacing(1, 1, count, replaces, manager().with_header("idempotency-key", "to-{count}"))
 }
 
 test "counts that race a sign-off are either refused or paid" {
@@ -1288,14 +1269,16 @@ test "a pay sheet that races a correction shows each sign-off with its own count
 test "whatever fails, a confirmed sign-off is kept, is numbered once and lets no count in after" {
   with_server(() => {
     count_fifty_dollars()
-    signing = manager().with_header("idempotency-key", "sign-off")
-    (signed, recounted) =
-      simulate(() => tasks.all(() => sign_off(client: signing), () => retried("1/recount", 51)))
+    signing = under_key("sign-off")
+    recounting = under_key("recount")
+    (signed, recounted) = simulate(
+      () => tasks.all(() => sign_off(client: signing), () => recount(1, 1, 51, client: recounting))
+    )
 
     if signed.end is :status(204) { expect todays_rates().json_at("signed_off") == "true" }
     expect sign_off(client: signing).status() == 204
 
-    retry = retried("1/recount", 51)
+    retry = recount(1, 1, 51, client: recounting)
     if recounted.end is :status(204) or retry.status() == 204 {
       expect retry.status() == 204
       expect pay_rows("2027-03-01", "2027-03-01")
@@ -1355,7 +1338,7 @@ test "whatever fails, a gang is carried over whole or not at all, and is kept on
   with_server(() => {
     sign_off_gang()
     before = todays_reads()
-    keyed = manager().with_header("idempotency-key", "carry")
+    keyed = under_key("carry")
     carried = simulate(() => carry_over("2027-03-01", tomorrow, keyed))
 
     whole = "Tama on 1, Hine on 2, O’Neil on 5"
@@ -1373,10 +1356,9 @@ fn set_up_shed(name: Str) -> Customer {
   _ = count_out(stand, 1, 2)
   _ = recount(stand, 1, 0)
   _ = set_marks(stand, 1)
-  _ = manager()
-    .put("{today}/stands/{stand}/name", json.object().put("shearer", "{name} junior").finish())
+  _ = correct_name(stand, "{name} junior")
   _ = add_shearer(100, "a mistake")
-  _ = manager().delete("{today}/stands/100")
+  _ = remove_shearer(100)
   _ = set_rate(1, "ewes", 23_550)
   _ = sign_off()
   _ = reopen()
@@ -1469,26 +1451,18 @@ type Action =
 
 data Entry { day: ShedDay, stand: Few, action: Action }
 
-fn send(entry: Entry, client: TestClient = manager()) -> Reply {
-  day = "/days/{entry.day.date}"
-  stands = "{day}/stands"
-  stand = "{stands}/{entry.stand}"
-  match entry.action {
-    :added(name) => client.post(
-      stands,
-      json.object().put("stand", entry.stand).put("shearer", name.text).finish(),
-    )
-    :renamed(name) => client.put("{stand}/name", json.object().put("shearer", name.text).finish())
-    :taken_off => client.delete(stand)
-    :counted(run, count) => client.post("{stand}/runs/{run}/count", "\{\"count\":{count}}")
-    :recounted(run, count, replaces) => {
-      naming = replaces.map(disputed => ",\"replaces\":{disputed}") else ""
-      client.post("{stand}/runs/{run}/recount", "\{\"count\":{count}{naming}}")
-    }
-    :marked(marks) => client.put("{stand}/penalty-marks", "\{\"penalty_marks\":{marks}}")
+fn Entry.send(self, client: TestClient = manager()) -> Reply {
+  day = "/days/{@day.date}"
+  match @action {
+    :added(name) => add_shearer(@stand, name.text, day, client)
+    :renamed(name) => correct_name(@stand, name.text, day, client)
+    :taken_off => remove_shearer(@stand, day, client)
+    :counted(run, count) => count_out(@stand, run, count, day, client)
+    :recounted(run, count, replaces) => recount(@stand, run, count, replaces, day, client)
+    :marked(marks) => set_marks(@stand, marks, day, client)
     :rated(run, class, price) => set_rate(run, class.text, price.cents_per_100, day, client)
     :signed_off => sign_off(day, client)
-    :reopened => client.delete("{day}/sign-off")
+    :reopened => reopen(day, client)
     :carried_over(from) => carry_over(from.date, day, client)
   }
 }
@@ -1780,7 +1754,7 @@ fn compare_with_model(steps: [Step]) {
   with_server(() => {
     var model = Model {}, screens = connect_screens()
     for step in steps {
-      reply = send(step.entry)
+      reply = step.entry.send()
       refusal = model.refusal(step.entry)
       if refusal is some((status, code)) {
         expect is_refused(reply, status, code)
@@ -1937,7 +1911,7 @@ test "retrying any saved entry changes nothing, however late and whatever the cl
     for i, entry in entries {
       if i % 30 == 0 { set_year(years[i / 30]) }
       client = under_key("entry-{i}")
-      is_saved = send(entry, client).status() == 204
+      is_saved = entry.send(client).status() == 204
       expect is_saved == (model.refusal(entry) is none)
       if is_saved {
         model.accept(entry)
@@ -1951,7 +1925,7 @@ test "retrying any saved entry changes nothing, however late and whatever the cl
 
     set_year(years[3])
     for (entry, client) in saved.reversed() {
-      expect send(entry, client).status() == 204
+      expect entry.send(client).status() == 204
       expect_days_match(model)
     }
   })

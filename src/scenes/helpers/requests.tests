@@ -1,4 +1,6 @@
-// The clients, the requests that they send, and ways to read the replies.
+// The clients, the requests that they send, and ways to read the replies. Each route has one
+// helper, which ends with the day and the client. A test builds its own request only to send a body
+// or a query that these can't.
 import json
 import server/scenarios { OpenStream, Reply, TestClient, as_user }
 import ../../board { Board }
@@ -17,39 +19,61 @@ pub fn reader() -> TestClient {
 
 pub fn under_key(key: Str) -> TestClient { manager().with_header("idempotency-key", key) }
 
-pub fn add_shearer(stand: Int, name: Str, day: Str = today) -> Reply {
-  manager().post("{day}/stands", json.object().put("stand", stand).put("shearer", name).finish())
+pub fn add_shearer(
+  stand: Int,
+  name: Str,
+  day: Str = today,
+  client: TestClient = manager(),
+) -> Reply {
+  client.post("{day}/stands", json.object().put("stand", stand).put("shearer", name).finish())
 }
 
 pub fn carry_over(from: Str, day: Str, client: TestClient = manager()) -> Reply {
   client.post("{day}/carry-over", json.object().put("from", from).finish())
 }
 
-pub fn correct_name(stand: Int, name: Str, day: Str = today) -> Reply {
-  manager().put("{day}/stands/{stand}/name", json.object().put("shearer", name).finish())
+pub fn correct_name(
+  stand: Int,
+  name: Str,
+  day: Str = today,
+  client: TestClient = manager(),
+) -> Reply {
+  client.put("{day}/stands/{stand}/name", json.object().put("shearer", name).finish())
 }
 
-pub fn count_out(stand: Int, run: Int, count: Int, day: Str = today) -> Reply {
-  manager().post("{day}/stands/{stand}/runs/{run}/count", "\{\"count\":{count}}")
+pub fn remove_shearer(stand: Int, day: Str = today, client: TestClient = manager()) -> Reply {
+  client.delete("{day}/stands/{stand}")
 }
 
-pub fn recount(stand: Int, run: Int, count: Int, client: TestClient = manager()) -> Reply {
-  client.post("{today}/stands/{stand}/runs/{run}/recount", "\{\"count\":{count}}")
-}
-
-pub fn recount_replacing(
+pub fn count_out(
   stand: Int,
   run: Int,
   count: Int,
-  replaces: Int,
+  day: Str = today,
   client: TestClient = manager(),
 ) -> Reply {
-  body = json.object().put("count", count).put("replaces", replaces).finish()
-  client.post("{today}/stands/{stand}/runs/{run}/recount", body)
+  client.post("{day}/stands/{stand}/runs/{run}/count", "\{\"count\":{count}}")
 }
 
-pub fn set_marks(stand: Int, marks: Int, day: Str = today) -> Reply {
-  manager().put("{day}/stands/{stand}/penalty-marks", "\{\"penalty_marks\":{marks}}")
+pub fn recount(
+  stand: Int,
+  run: Int,
+  count: Int,
+  replaces: Int? = none,
+  day: Str = today,
+  client: TestClient = manager(),
+) -> Reply {
+  naming = replaces.map(disputed => ",\"replaces\":{disputed}") else ""
+  client.post("{day}/stands/{stand}/runs/{run}/recount", "\{\"count\":{count}{naming}}")
+}
+
+pub fn set_marks(
+  stand: Int,
+  marks: Int,
+  day: Str = today,
+  client: TestClient = manager(),
+) -> Reply {
+  client.put("{day}/stands/{stand}/penalty-marks", "\{\"penalty_marks\":{marks}}")
 }
 
 pub fn set_rate(
@@ -67,7 +91,9 @@ pub fn sign_off(day: Str = today, client: TestClient = manager()) -> Reply {
   client.post("{day}/sign-off", "")
 }
 
-pub fn reopen(client: TestClient = manager()) -> Reply { client.delete("{today}/sign-off") }
+pub fn reopen(day: Str = today, client: TestClient = manager()) -> Reply {
+  client.delete("{day}/sign-off")
+}
 
 pub fn todays_board() -> Reply { reader().get("{today}/board") }
 

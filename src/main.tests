@@ -8,10 +8,10 @@ import server/request_search
 import server/scenarios { OpenStream, Reply, TestClient, anonymous, as_user, kill, start }
 import ./board { Board }
 import ./scenes/helpers/requests {
-  add_shearer, carry_over, correct_name, count_out, day_sheet_rows, gang_on, get_pay, is_refused,
-  is_refused_naming, manager, next_board, pay_rows, reader, recount, remove_shearer, reopen,
-  set_marks, set_rate, sign_off, summary, today, todays_board, todays_rates, todays_reads, tomorrow,
-  under_key,
+  add_shearer, carry_over, correct_name, count_out, day_sheet_rows, gang_on, get_board,
+  get_day_sheet, get_pay, get_rates, is_refused, is_refused_naming, manager, next_board,
+  open_screen, pay_rows, reader, recount, remove_shearer, reopen, set_marks, set_rate, sign_off,
+  summary, today, todays_reads, tomorrow, under_key,
 }
 import ./scenes/helpers/sample_days {
   count_fifty_dollars, count_first_day, count_tama_and_hine, rate_first_day, sign_off_first_day,
@@ -50,7 +50,7 @@ test "a name that shows as nothing is refused" {
     expect is_refused(add_shearer(1, blank), 400, "bad_request")
     _ = add_shearer(1, "Tama")
     expect is_refused(correct_name(1, blank), 400, "bad_request")
-    expect summary(todays_board()) == "1 Tama 0"
+    expect summary(get_board()) == "1 Tama 0"
   })
 }
 
@@ -61,7 +61,7 @@ test "a name that differs only by spacing or an invisible character is the same 
     expect is_refused(add_shearer(3, twin), 409, "name_taken")
     expect is_refused(correct_name(2, twin), 409, "name_taken")
     expect add_shearer(3, "Tamar").status() == 204
-    expect summary(todays_board()) == "1 Tama R 0, 2 Bruce 0, 3 Tamar 0"
+    expect summary(get_board()) == "1 Tama R 0, 2 Bruce 0, 3 Tamar 0"
   })
 }
 
@@ -75,7 +75,7 @@ test "a name that differs only by its apostrophe is the same name, and is shown 
     expect add_shearer(4, "ONeil").status() == 204
     expect is_refused(correct_name(4, "O\u{2bc}Neil"), 409, "name_taken")
     expect correct_name(3, "O’Neil").status() == 204
-    expect summary(todays_board()) == "1 O’Neil 0, 2 ONeil 0"
+    expect summary(get_board()) == "1 O’Neil 0, 2 ONeil 0"
   })
 }
 
@@ -85,11 +85,11 @@ const saved_twins: [(Str, [u8])] = embed "../test/saved_twins/"
 
 test "a day that was saved with twin names opens, takes counts and can be corrected" {
   with_server_on(saved_twins, () => {
-    expect summary(todays_board()) == "1 O'Neil 0, 2 O’Neil 0"
+    expect summary(get_board()) == "1 O'Neil 0, 2 O’Neil 0"
     expect count_out(1, 1, 50).status() == 204 and count_out(2, 1, 49).status() == 204
     expect correct_name(2, "O’Neil J").status() == 204
     expect is_refused(correct_name(2, "O’Neil"), 409, "name_taken")
-    expect summary(todays_board()) == "1 O'Neil 50, 2 O’Neil J 49"
+    expect summary(get_board()) == "1 O'Neil 50, 2 O’Neil J 49"
   })
 }
 
@@ -107,10 +107,10 @@ test "a tally is the sum of the runs, in whatever order they're entered" {
       expect count_out(1, run, count).status() == 204
     }
 
-    expect todays_board().int_at("places.0.tally") == 100
-    expect todays_board().json_at("places.0.runs")
+    expect get_board().int_at("places.0.tally") == 100
+    expect get_board().json_at("places.0.runs")
       == `[{"run":1,"count":52},{"run":2,"count":0},{"run":3,"count":48}]`
-    expect reader().get("/days/2027-03-02/board").body == `{"date":"2027-03-02","places":[]}`
+    expect get_board(tomorrow).body == `{"date":"2027-03-02","places":[]}`
   })
 }
 
@@ -118,12 +118,12 @@ test "a count that's negative, repeated or for an empty stand changes nothing" {
   with_server(() => {
     _ = add_shearer(1, "Tama")
     _ = count_out(1, 1, 52)
-    before = todays_board().body
+    before = get_board().body
     for count in [-1, 100_001] { expect count_out(1, 2, count).status() == 400 }
     for run in [0, 51] { expect count_out(1, run, 5).status() == 404 }
     expect is_refused(count_out(1, 1, 53), 409, "already_counted")
     expect is_refused(count_out(2, 1, 53), 404, "empty_stand")
-    expect todays_board().body == before
+    expect get_board().body == before
   })
 }
 
@@ -133,13 +133,13 @@ test "a recount replaces the count, and can itself be recounted" {
     for run in [1, 2] { _ = count_out(1, run, 50) }
     for (count, tally) in [(53, 103), (53, 103), (0, 50), (49, 99)] {
       expect recount(1, 2, count).status() == 204
-      expect todays_board().int_at("places.0.tally") == tally
+      expect get_board().int_at("places.0.tally") == tally
     }
 
     expect recount(1, 2, -1).status() == 400
     expect is_refused(recount(1, 3, 50), 409, "not_counted")
     expect is_refused(recount(2, 1, 50), 404, "empty_stand")
-    expect todays_board().int_at("places.0.tally") == 99
+    expect get_board().int_at("places.0.tally") == 99
   })
 }
 
@@ -149,9 +149,9 @@ test "a day is still there a year later, and can be corrected" {
     _ = count_out(1, 1, 50)
     scenarios.wait(366 * 24h)
     start([])
-    expect summary(todays_board()) == "1 Tama 50"
+    expect summary(get_board()) == "1 Tama 50"
     expect recount(1, 1, 51).status() == 204
-    expect summary(todays_board()) == "1 Tama 51"
+    expect summary(get_board()) == "1 Tama 51"
   })
 }
 
@@ -165,7 +165,7 @@ test "a late retry of a recount doesn't undo the next one" {
     expect recount(1, 1, 52).status() == 204
     scenarios.wait(delay)
     expect recount(1, 1, 51, client: retrying).status() == 204
-    expect todays_board().int_at("places.0.tally") == 52
+    expect get_board().int_at("places.0.tally") == 52
   })
 }
 
@@ -174,22 +174,22 @@ test "a recount that comes late, or to the wrong stand, is refused and leaves th
     count_tama_and_hine()
     first = under_key("first")
     expect recount(1, 1, count: 52, replaces: 50, client: first).status() == 204
-    expect summary(todays_board()) == "1 Tama 52, 2 Hine 51"
+    expect summary(get_board()) == "1 Tama 52, 2 Hine 51"
 
-    screen = reader().stream("{today}/live")
+    screen = open_screen()
     _ = next_board(screen)
     late = under_key("late")
     stale = recount(1, 1, count: 51, replaces: 50, client: late)
     expect is_refused(stale, 409, "count_changed")
     expect is_refused(recount(2, 1, count: 53, replaces: 52), 409, "count_changed")
     expect screen.read_for(1m).is_empty()
-    expect summary(todays_board()) == "1 Tama 52, 2 Hine 51"
+    expect summary(get_board()) == "1 Tama 52, 2 Hine 51"
     expect day_sheet_rows()[1..] == ["2027-03-01,1,1,Tama,52,0,52", "2027-03-01,2,2,Hine,51,0,51"]
 
     expect recount(1, 1, count: 53, replaces: 52).status() == 204
     restart_after(:shutdown)
     expect recount(1, 1, count: 52, replaces: 50, client: first).status() == 204
-    expect summary(todays_board()) == "1 Tama 53, 2 Hine 51"
+    expect summary(get_board()) == "1 Tama 53, 2 Hine 51"
   })
 }
 
@@ -197,7 +197,7 @@ test "only a recount of a counted run can name a count, which has to be a real o
   with_server(() => {
     count_tama_and_hine()
     _ = recount(1, 1, 53)
-    before = todays_board().body
+    before = get_board().body
     expect is_refused(recount(1, 2, count: 54, replaces: 53), 409, "not_counted")
     expect is_refused(recount(3, 1, count: 54, replaces: 53), 404, "empty_stand")
     first_count = manager().post("{today}/stands/1/runs/2/count", `{"count":54,"replaces":53}`)
@@ -212,7 +212,7 @@ test "only a recount of a counted run can name a count, which has to be a real o
       expect is_refused(recount(1, 1, 54, replaces), 409, "count_changed")
     }
 
-    expect todays_board().body == before
+    expect get_board().body == before
   })
 }
 
@@ -222,11 +222,11 @@ test "a recount needn't name a count, and may name the one that it confirms" {
     count_tama_and_hine()
     _ = recount(1, 1, 53)
     expect manager().post("{today}/stands/1/runs/1/recount", unnamed).status() == 204
-    expect summary(todays_board()) == "1 Hine 51, 2 Tama 49"
+    expect summary(get_board()) == "1 Hine 51, 2 Tama 49"
 
-    before = todays_board().body
+    before = get_board().body
     expect recount(1, 1, count: 49, replaces: 49).status() == 204
-    expect todays_board().body == before
+    expect get_board().body == before
   })
 }
 
@@ -237,21 +237,21 @@ test "a run that has come back to its first count matches that count" {
       expect recount(1, 1, count, replaces).status() == 204
     }
 
-    expect summary(todays_board()) == "1 Hine 51, 2 Tama 49"
+    expect summary(get_board()) == "1 Hine 51, 2 Tama 49"
   })
 }
 
 test "the board is ordered by tally, then penalty marks, then stand" {
   with_server(() => {
     for (stand, name) in [(10, "Hine"), (2, "Bruce"), (1, "Tama")] { _ = add_shearer(stand, name) }
-    expect summary(todays_board()) == "1 Tama 0, 2 Bruce 0, 3 Hine 0"
+    expect summary(get_board()) == "1 Tama 0, 2 Bruce 0, 3 Hine 0"
 
     for stand in [1, 2, 10] { _ = count_out(stand, 1, 50) }
     expect set_marks(1, 2).status() == 204
-    expect summary(todays_board()) == "1 Bruce 50, 2 Hine 50, 3 Tama 50"
+    expect summary(get_board()) == "1 Bruce 50, 2 Hine 50, 3 Tama 50"
 
     _ = recount(1, 1, 51)  // One more sheep outweighs any number of marks.
-    expect summary(todays_board()) == "1 Tama 51, 2 Bruce 50, 3 Hine 50"
+    expect summary(get_board()) == "1 Tama 51, 2 Bruce 50, 3 Hine 50"
   })
 }
 
@@ -261,21 +261,21 @@ test "penalty marks are set as a total, and are never negative" {
     for marks in [3, 1] { expect set_marks(1, marks).status() == 204 }
     expect set_marks(1, -1).status() == 400
     expect is_refused(set_marks(2, 1), 404, "empty_stand")
-    expect todays_board().int_at("places.0.penalty_marks") == 1
+    expect get_board().int_at("places.0.penalty_marks") == 1
   })
 }
 
 // Acts as a screen until its stream goes quiet, and returns the last board that it read.
 fn last_board(screen: OpenStream) -> Reply {
   var shown = next_board(screen)
-  while screen.next(2s).end is not :gave_up { shown = todays_board() }
+  while screen.next(2s).end is not :gave_up { shown = get_board() }
 
   shown
 }
 
 test "every screen is told to read the board at once, and again after each entry" {
   with_server(() => {
-    screens = [reader().stream("{today}/live"), manager().stream("{today}/live")]
+    screens = [open_screen(), open_screen(client: manager())]
     for screen in screens { expect summary(next_board(screen)) == "" }
 
     boards = [
@@ -303,7 +303,7 @@ test "every screen is told to read the board at once, and again after each entry
 
 test "a screen hears nothing of a refused entry or of another day" {
   with_server(() => {
-    screen = reader().stream("{today}/live")
+    screen = open_screen()
     _ = screen.next(1s)
     _ = count_out(1, 1, 50)
     _ = add_shearer(1, "Tama", tomorrow)
@@ -314,22 +314,22 @@ test "a screen hears nothing of a refused entry or of another day" {
 test "a screen that reconnects after a crash gets what it missed" {
   with_server(() => {
     _ = add_shearer(1, "Tama")
-    screen = reader().stream("{today}/live")
+    screen = open_screen()
     expect summary(next_board(screen)) == "1 Tama 0"
     kill()
     _ = screen.wait_for_close(1s)
     start([])
     _ = count_out(1, 1, 50)
-    expect summary(next_board(reader().stream("{today}/live"))) == "1 Tama 50"
+    expect summary(next_board(open_screen())) == "1 Tama 50"
   })
 }
 
 test "one name may have 100 streams open, which doesn't shut out another" {
   with_server(() => {
-    screens = List.filled_by(100, _ => reader().stream("{today}/live"))
+    screens = List.filled_by(100, _ => open_screen())
     for screen in screens { expect screen.next(500ms).header("event") == "changed" }
     expect reader().get("{today}/live").status() == 429
-    expect manager().stream("{today}/live").next(500ms).header("event") == "changed"
+    expect open_screen(client: manager()).next(500ms).header("event") == "changed"
 
     _ = add_shearer(1, "Tama")
     for screen in screens { expect summary(next_board(screen)) == "1 Tama 0" }
@@ -352,7 +352,7 @@ test "the contractor's sheet has the latest counts, and a blank for a run that w
       "2027-03-01,3,3,Hine,0,0,,,",
     ]
 
-    sheet = reader().get("{today}/tallies.csv")
+    sheet = get_day_sheet()
     expect sheet.header("content-type") == "text/csv; charset=utf-8"
     expect sheet.header("content-disposition").contains("tallies-2027-03-01.csv")
   })
@@ -365,7 +365,7 @@ test "a name can't shift the sheet's columns or run as a formula" {
     _ = add_shearer(1, `Smith, "Gun" Jack`)
     _ = add_shearer(2, "=1+1")
     _ = count_out(1, 1, 50)
-    expect csv.decode<PayRow>(reader().get("{today}/tallies.csv").body, ',')
+    expect csv.decode<PayRow>(get_day_sheet().body, ',')
       == [PayRow { shearer: `Smith, "Gun" Jack`, tally: 50 }, PayRow { shearer: "'=1+1", tally: 0 }]
   })
 }
@@ -374,18 +374,15 @@ test "the sheet's columns are in order of run, and a name isn't read as a number
   with_server(() => {
     _ = add_shearer(100, "007")
     for run in [50, 10, 9] { _ = count_out(100, run, run * 2_000) }
-    expect csv.rows(reader().get("{today}/tallies.csv").body, ',').map(row => row[2..].join("|"))
-      == [
-        "stand|shearer|tally|penalty marks|run 9|run 10|run 50",
-        "100|'007|138000|0|18000|20000|100000",
-      ]
+    expect csv.rows(get_day_sheet().body, ',').map(row => row[2..].join("|")) == [
+      "stand|shearer|tally|penalty marks|run 9|run 10|run 50",
+      "100|'007|138000|0|18000|20000|100000",
+    ]
   })
 }
 
 test "a day with no shearers has no sheet" {
-  with_server(() => {
-    expect is_refused(reader().get("{today}/tallies.csv"), 404, "no_shearers")
-  })
+  with_server(() => { expect is_refused(get_day_sheet(), 404, "no_shearers") })
 }
 
 test "a corrected name keeps its counts and marks, and can't be another shearer's" {
@@ -396,8 +393,8 @@ test "a corrected name keeps its counts and marks, and can't be another shearer'
     expect correct_name(1, "Tama").status() == 204
     expect is_refused(correct_name(1, "bruce"), 409, "name_taken")
     expect is_refused(correct_name(3, "Hine"), 404, "empty_stand")
-    expect summary(todays_board()) == "1 Tama 50, 2 Bruce 0"
-    expect todays_board().int_at("places.0.penalty_marks") == 2
+    expect summary(get_board()) == "1 Tama 50, 2 Bruce 0"
+    expect get_board().int_at("places.0.penalty_marks") == 2
   })
 }
 
@@ -409,7 +406,7 @@ test "a shearer can be taken off only while he has no sheep to his name" {
 
     _ = recount(1, 1, 0)
     expect remove_shearer(1).status() == 204
-    expect summary(todays_board()) == "1 Bruce 0"
+    expect summary(get_board()) == "1 Bruce 0"
     expect is_refused(remove_shearer(1), 404, "empty_stand")
   })
 }
@@ -422,13 +419,13 @@ test "a rate needs no shearer, can be replaced, and is shown in order of run" {
 
     expect set_rate(9, "hoggets", 21_025).status() == 204
     restart_after(:crash)
-    expect todays_rates().json_at("rates")
+    expect get_rates().json_at("rates")
       == `[{"run":9,"class":"hoggets","cents_per_100":21025},`
         + `{"run":10,"class":" Ewes","cents_per_100":0},`
         + `{"run":50,"class":"rams","cents_per_100":1000000}]`
-    expect reader().get("/days/2027-03-02/rates").json_at("rates") == "[]"
-    expect summary(todays_board()) == ""
-    expect is_refused(reader().get("{today}/tallies.csv"), 404, "no_shearers")
+    expect get_rates(tomorrow).json_at("rates") == "[]"
+    expect summary(get_board()) == ""
+    expect is_refused(get_day_sheet(), 404, "no_shearers")
   })
 }
 
@@ -441,11 +438,11 @@ fn is_refused_saying(reply: Reply, field: Str, words: Str) -> Bool {
 test "a pasted name or class that has a hidden character is refused in words that say so" {
   with_server(() => {
     _ = add_shearer(2, "Hine")
-    before = [todays_board().body, todays_rates().body]
+    before = [get_board().body, get_rates().body]
     expect is_refused_saying(add_shearer(1, "Tama\u{200e}"), "shearer", "hidden character")
     expect is_refused_saying(correct_name(2, "\u{202a}Hine\u{202c}"), "shearer", "hidden character")
     expect is_refused_saying(set_rate(1, "ewes\t", 23_550), "class", "hidden character")
-    expect [todays_board().body, todays_rates().body] == before
+    expect [get_board().body, get_rates().body] == before
 
     too_long = add_shearer(1, "a".repeat(101))
     expect is_refused_saying(too_long, "shearer", "must be 1 to 100 printable characters")
@@ -501,14 +498,14 @@ test "a rate needs a real run, a class that could be a name, and a whole number 
     }
 
     expect set_rate(1, "ewes", 23_550, client: reader()).status() == 403
-    expect todays_rates().json_at("rates") == "[]"
+    expect get_rates().json_at("rates") == "[]"
     expect set_rate(1, "ā".repeat(100), 23_550).status() == 204
   })
 }
 
 test "a day can't be signed off until it has a shearer, and a rate for each run with sheep" {
   with_server(() => {
-    expect todays_rates().body == `{"signed_off":false,"sign_offs":0,"rates":[]}`
+    expect get_rates().body == `{"signed_off":false,"sign_offs":0,"rates":[]}`
     expect is_refused(sign_off(), 404, "no_shearers")
     expect set_rate(1, "ewes", 23_550).status() == 204
     expect is_refused(sign_off(), 404, "no_shearers")
@@ -520,7 +517,7 @@ test "a day can't be signed off until it has a shearer, and a rate for each run 
     for cents in [20_000, 21_025] { expect set_rate(3, "lambs", cents).status() == 204 }
 
     expect sign_off(client: reader()).status() == 403
-    expect todays_rates().body
+    expect get_rates().body
       == `{"signed_off":false,"sign_offs":0,"rates":[`
         + `{"run":1,"class":"ewes","cents_per_100":23550},`
         + `{"run":2,"class":"Ewes","cents_per_100":23550},`
@@ -548,13 +545,13 @@ test "a signed-off day refuses every entry ahead of other refusals, but not a sa
     rate_first_day()
     retrying = under_key("recount")
     expect recount(1, 1, 51, client: retrying).status() == 204
-    screen = reader().stream("{today}/live")
+    screen = open_screen()
     before = next_board(screen).body
     tallies = day_sheet_rows()
 
     expect sign_off().status() == 204
     expect next_board(screen).body == before
-    rates = todays_rates().body
+    rates = get_rates().body
     expect rates.starts_with(`{"signed_off":true,"sign_offs":1,`)
 
     for stand in [1, 9] {
@@ -580,7 +577,7 @@ test "a signed-off day refuses every entry ahead of other refusals, but not a sa
 
     restart_after(:power_cut)
     expect is_refused(count_out(1, 4, 50), 409, "signed_off")
-    expect todays_board().body == before and todays_rates().body == rates
+    expect get_board().body == before and get_rates().body == rates
     expect day_sheet_rows() == tallies
   })
 }
@@ -598,11 +595,11 @@ test "a reopened day takes corrections, and isn't closed by a retry of its sign-
     expect reopen(client: reopening).status() == 204
     expect is_refused(reopen(), 409, "not_signed_off")
     expect sign_off(client: signing).status() == 204
-    expect todays_rates().body.starts_with(`{"signed_off":false,"sign_offs":1,`)
+    expect get_rates().body.starts_with(`{"signed_off":false,"sign_offs":1,`)
 
     expect recount(2, 2, 49).status() == 204 and sign_off().status() == 204
     expect reopen(client: reopening).status() == 204
-    expect todays_rates().body.starts_with(`{"signed_off":true,"sign_offs":2,`)
+    expect get_rates().body.starts_with(`{"signed_off":true,"sign_offs":2,`)
   })
 }
 
@@ -611,8 +608,8 @@ fn expect_retries_change_nothing() {
   expect recount(1, 1, 52, client: under_key("b")).status() == 204
   expect reopen(client: under_key("c")).status() == 204
   expect is_refused(count_out(1, 1, 50, tomorrow, under_key("a")), 409, "key_reused")
-  expect summary(todays_board()) == "1 Tama 53"
-  expect todays_rates().body.starts_with(`{"signed_off":true,"sign_offs":2,`)
+  expect summary(get_board()) == "1 Tama 53"
+  expect get_rates().body.starts_with(`{"signed_off":true,"sign_offs":2,`)
 }
 
 test "setting a clock that started in 1970 doesn't let a retry undo a newer entry" {
@@ -624,7 +621,7 @@ test "setting a clock that started in 1970 doesn't let a retry undo a newer entr
       and recount(1, 1, 53).status() == 204
     expect sign_off().status() == 204 and reopen(client: under_key("c")).status() == 204
     expect sign_off().status() == 204
-    expect todays_board().header("date").contains("01 Jan 1970")
+    expect get_board().header("date").contains("01 Jan 1970")
 
     set_clock("2027-03-01")
     expect_retries_change_nothing()
@@ -633,7 +630,7 @@ test "setting a clock that started in 1970 doesn't let a retry undo a newer entr
 
     set_clock("2067-03-01")
     scenarios.wait(2h)
-    expect todays_board().header("date").contains("01 Mar 2067")
+    expect get_board().header("date").contains("01 Mar 2067")
     expect_retries_change_nothing()
     set_clock("2027-03-01")
     expect_retries_change_nothing()
@@ -660,14 +657,14 @@ fn with_old_key(upgraded_on: Str, scene: fn()) {
   with_server_on(if each(false, true) { saved_by_235f0eb } else { saved_by_cddc399 }, false, () => {
     set_clock(upgraded_on)
     start([])
-    expect summary(todays_board()) == "1 Tama 51" and recount(1, 1, 52).status() == 204
+    expect summary(get_board()) == "1 Tama 51" and recount(1, 1, 52).status() == 204
     scene()
   })
 }
 
 fn expect_old_key_is_kept() {
   expect recount(1, 1, 51, client: under_key("k")).status() == 204
-  expect summary(todays_board()) == "1 Tama 52"
+  expect summary(get_board()) == "1 Tama 52"
   expect is_refused(recount(1, 1, 53, client: under_key("k")), 409, "key_reused")
 }
 
@@ -681,7 +678,7 @@ test "a key that an earlier release saved still works 60 days after the upgrade"
 
 test "a day that was saved with twin names is open, and is signed off once they're told apart" {
   with_server_on(saved_twins, () => {
-    expect todays_rates().body == `{"signed_off":false,"sign_offs":0,"rates":[]}`
+    expect get_rates().body == `{"signed_off":false,"sign_offs":0,"rates":[]}`
     expect is_refused(sign_off(), 409, "name_taken")
 
     _ = count_out(1, 1, 50)  // The names are refused ahead of the missing rate.
@@ -702,7 +699,7 @@ test "the pay sheet has a row for each class and rate, and each shearer's total 
       "Hine,2027-03-01,1,ewes,235.50,99,233.15,233.15",
     ]
 
-    sheet = manager().get("/pay.csv?from=2027-03-01&to=2027-03-02")
+    sheet = get_pay("2027-03-01", "2027-03-02", manager())
     expect sheet.header("content-type") == "text/csv; charset=utf-8"
     expect sheet.header("content-disposition").contains("pay-2027-03-01-to-2027-03-02.csv")
     expect sheet.body.starts_with("\u{feff}shearer,") and sheet.body.ends_with(",233.15\r\n")
@@ -819,9 +816,9 @@ test "an emptied day can be signed off again, unlike one that never was, and the
   with_server(() => {
     empty_a_paid_day()
     expect sign_off().status() == 204
-    expect todays_rates().body.starts_with(`{"signed_off":true,"sign_offs":2,`)
+    expect get_rates().body.starts_with(`{"signed_off":true,"sign_offs":2,`)
     expect is_refused(add_shearer(1, "Wi"), 409, "signed_off")
-    expect is_refused(reader().get("{today}/tallies.csv"), 404, "no_shearers")
+    expect is_refused(get_day_sheet(), 404, "no_shearers")
     expect is_refused(carry_over("2027-03-01", "/days/2027-03-04"), 404, "no_shearers")
     expect get_pay("2027-03-01", "2027-03-01").status() == 200
     expect pay_rows("2027-03-01", "2027-03-01").is_empty()
@@ -844,7 +841,7 @@ test "a name or a class is guarded on the pay sheet as a name is on the day's sh
     _ = count_out(1, 1, 1)
     _ = set_rate(1, text, 450)
     _ = sign_off()
-    guarded = csv.rows(reader().get("{today}/tallies.csv").body, ',')[1][3]
+    guarded = csv.rows(get_day_sheet().body, ',')[1][3]
     expect csv.rows(get_pay("2027-03-01", "2027-03-01").body, ',')[1]
       == [guarded, "2027-03-01", "1", guarded, "4.50", "1", "0.05", "0.05"]
   })
@@ -862,15 +859,15 @@ test "a name or a class that looks like a date is guarded on both sheets, and no
     for (run, class) in [(1, "May 25"), (2, "2 tooth")] { _ = set_rate(run, class, 450) }
     expect sign_off().status() == 204
 
-    tallies = csv.rows(reader().get("{today}/tallies.csv").body, ',')
+    tallies = csv.rows(get_day_sheet().body, ',')
     expect tallies[1..].map(row => row[3]) == guarded
     pay = csv.rows(get_pay("2027-03-01", "2027-03-01").body, ',')
     expect pay[1..].map(row => "{row[0]}|{row[3]}")
       == guarded.flat_map(name => ["'May 25", "2 tooth"].map(class => "{name}|{class}"))
 
-    expect json.decode<Board>(todays_board().body).places.map(place => place.shearer) == typed
-    expect todays_rates().text_at("rates.0.class") == "May 25"
-    expect todays_rates().text_at("rates.1.class") == "2 tooth"
+    expect json.decode<Board>(get_board().body).places.map(place => place.shearer) == typed
+    expect get_rates().text_at("rates.0.class") == "May 25"
+    expect get_rates().text_at("rates.1.class") == "2 tooth"
   })
 }
 
@@ -878,7 +875,7 @@ test "a name or a class that looks like a date is guarded on both sheets, and no
 fn cells_for(text: Str) -> List<Text> {
   expect correct_name(1, text).status() == 204 and set_rate(1, text, 450).status() == 204
   expect sign_off().status() == 204
-  tallies = csv.rows(reader().get("{today}/tallies.csv").body, ',')[1]
+  tallies = csv.rows(get_day_sheet().body, ',')[1]
   pay = csv.rows(get_pay("2027-03-01", "2027-03-01").body, ',')[1]
   expect reopen().status() == 204
   [tallies[3], pay[0], pay[3]]
@@ -946,7 +943,7 @@ test "a carry-over brings the names and nothing else, and leaves the other day a
   with_server(() => {
     sign_off_gang()
     before = todays_reads()
-    screen = reader().stream("{tomorrow}/live")
+    screen = open_screen(tomorrow)
     expect screen.next(500ms).header("event") == "changed"
 
     expect carry_over("2027-03-01", tomorrow, reader()).status() == 403
@@ -955,11 +952,11 @@ test "a carry-over brings the names and nothing else, and leaves the other day a
     expect screen.next(500ms).header("event") == "changed"
 
     restart_after(:shutdown)
-    expect reader().get("{tomorrow}/board").json_at("places")
+    expect get_board(tomorrow).json_at("places")
       == `[{"rank":1,"stand":1,"shearer":"Tama","tally":0,"penalty_marks":0,"runs":[]},`
         + `{"rank":2,"stand":2,"shearer":"Hine","tally":0,"penalty_marks":0,"runs":[]},`
         + `{"rank":3,"stand":5,"shearer":"O’Neil","tally":0,"penalty_marks":0,"runs":[]}]`
-    expect reader().get("{tomorrow}/rates").body == `{"signed_off":false,"sign_offs":0,"rates":[]}`
+    expect get_rates(tomorrow).body == `{"signed_off":false,"sign_offs":0,"rates":[]}`
     expect todays_reads() == before
   })
 }
@@ -990,12 +987,12 @@ test "a carry-over leaves a taken stand as it is, and may have nobody to add" {
     _ = set_marks(2, 1, third)
 
     expect carry_over("2027-03-01", third).status() == 204
-    shown = reader().get("{third}/board")
+    shown = get_board(third)
     expect summary(shown) == "1 Wi 45, 2 TAMA 40, 3 Ana 0, 4 O’Neil 0"
     expect shown.int_at("places.0.penalty_marks") == 1 and shown.int_at("places.3.stand") == 5
 
     expect carry_over("2027-03-01", third).status() == 204
-    expect reader().get("{third}/board").body == shown.body
+    expect get_board(third).body == shown.body
   })
 }
 
@@ -1077,7 +1074,7 @@ test "when two managers count out the same run, one count stands and the other i
     _ = add_shearer(1, "Tama")
     statuses = simulate(only: [], () => tasks.map_index(2, i => count_out(1, 1, 50 + i).status()))
     expect statuses.sorted() == [204, 409]
-    expect statuses.find(204) == todays_board().int_at("places.0.tally") - 50
+    expect statuses.find(204) == get_board().int_at("places.0.tally") - 50
   })
 }
 
@@ -1090,7 +1087,7 @@ test "when sixteen recounts of one count are sent at once, just one is saved" {
 
     saved = replies.find_where(reply => reply.status() == 204) else panic("none was saved")
     expect replies.count(reply => is_refused(reply, 409, "count_changed")) == 15
-    expect summary(todays_board()) == "1 Tama {60 + saved}, 2 Hine 51"
+    expect summary(get_board()) == "1 Tama {60 + saved}, 2 Hine 51"
   })
 }
 
@@ -1104,10 +1101,10 @@ test "when two managers put one name on two stands, only one of them gets it" {
 
     if added.status() == 204 {
       expect is_refused(renamed, 409, "name_taken")
-      expect summary(todays_board()) == "1 Bruce 0, 2 Tama 0"
+      expect summary(get_board()) == "1 Bruce 0, 2 Tama 0"
     } else {
       expect is_refused(added, 409, "name_taken") and renamed.status() == 204
-      expect summary(todays_board()) == "1 TAMA 0"
+      expect summary(get_board()) == "1 TAMA 0"
     }
   })
 }
@@ -1120,10 +1117,10 @@ test "a shearer who is taken off while his pen is counted out loses no confirmed
 
     if counted.status() == 204 {
       expect is_refused(removed, 409, "has_sheep")
-      expect summary(todays_board()) == "1 Tama 50"
+      expect summary(get_board()) == "1 Tama 50"
     } else {
       expect is_refused(counted, 404, "empty_stand") and removed.status() == 204
-      expect summary(todays_board()) == ""
+      expect summary(get_board()) == ""
     }
   })
 }
@@ -1132,7 +1129,7 @@ test "entries made at the same time are all kept, and a screen ends on the last 
   with_server(() => {
     for (stand, name) in [(1, "Tama"), (2, "Bruce")] { _ = add_shearer(stand, name) }
     _ = count_out(1, 1, 50)
-    screen = reader().stream("{today}/live")
+    screen = open_screen()
     (shown, _, _, _, _) = simulate(
       only: [],
       () => tasks.all(
@@ -1144,8 +1141,8 @@ test "entries made at the same time are all kept, and a screen ends on the last 
       ),
     )
 
-    expect summary(todays_board()) == "1 Bruce 55, 2 Tama 55"
-    expect shown.body == todays_board().body
+    expect summary(get_board()) == "1 Bruce 55, 2 Tama 55"
+    expect shown.body == get_board().body
   })
 }
 
@@ -1164,13 +1161,13 @@ test "whatever fails, a confirmed count is kept and a retry doesn't add to it" {
       )
     )
 
-    runs = todays_board().json_at("places.0.runs")
+    runs = get_board().json_at("places.0.runs")
     if recounted.end is :status(204) { expect runs.contains(`{"run":1,"count":52}`) }
     if counted.end is :status(204) { expect runs.contains(`{"run":2,"count":10}`) }
 
     expect recount(1, 1, 52, client: recounting).status() == 204
     expect count_out(1, 2, 10, client: counting).status() == 204
-    expect summary(todays_board()) == "1 Tama 62"
+    expect summary(get_board()) == "1 Tama 62"
   })
 }
 
@@ -1205,7 +1202,7 @@ test "however recounts race, fail and are retried, each replaces only the count 
     var latest = 50
     while saved.swap_remove(latest) is some(next) { latest = next }
     expect saved.is_empty()
-    expect todays_board().int_at("places.0.tally") == latest
+    expect get_board().int_at("places.0.tally") == latest
   })
 }
 
@@ -1275,7 +1272,7 @@ test "whatever fails, a confirmed sign-off is kept, is numbered once and lets no
       () => tasks.all(() => sign_off(client: signing), () => recount(1, 1, 51, client: recounting))
     )
 
-    if signed.end is :status(204) { expect todays_rates().json_at("signed_off") == "true" }
+    if signed.end is :status(204) { expect get_rates().json_at("signed_off") == "true" }
     expect sign_off(client: signing).status() == 204
 
     retry = recount(1, 1, 51, client: recounting)
@@ -1309,7 +1306,7 @@ test "carry-overs that race entries by hand overwrite nothing, and put no name o
     leader = if replaced.status() == 204 { "Wi" } else { "Hine" }
     tama = if moved.status() == 204 { "TAMA on 3" } else { "Tama on 1" }
     expect gang_on(tomorrow) == "{leader} on 2, {tama}, O’Neil on 5"
-    expect reader().get("{tomorrow}/board").int_at("places.0.tally") == 45
+    expect get_board(tomorrow).int_at("places.0.tally") == 45
   })
 }
 
@@ -1351,7 +1348,7 @@ test "whatever fails, a gang is carried over whole or not at all, and is kept on
 
 // Everyone shares the one shed, so the library's "customers" are just its two roles.
 fn set_up_shed(name: Str) -> Customer {
-  stand = todays_board().int_at("places.size") + 1
+  stand = get_board().int_at("places.size") + 1
   _ = add_shearer(stand, name)
   _ = count_out(stand, 1, 2)
   _ = recount(stand, 1, 0)
@@ -1383,7 +1380,7 @@ test "every read needs a token" {
         expect client.get("{today}/{path}").status() == 401
       }
 
-      expect client.get("/pay.csv?from=2027-03-01&to=2027-03-01").status() == 401
+      expect get_pay("2027-03-01", "2027-03-01", client).status() == 401
     }
   })
 }
@@ -1724,13 +1721,13 @@ fn expect_days_match(model: Model) {
   expect_pay_matches(model, ShedDay.all)
   for day in ShedDay.all {
     expect_pay_matches(model, [day])
-    rates = reader().get("/days/{day.date}/rates")
+    rates = get_rates("/days/{day.date}")
     expect json.decode_strict<ModelRates>(rates.body) == model.rates(day)
 
     expected = model.board(day)
-    expect json.decode_strict<ModelBoard>(reader().get("/days/{day.date}/board").body) == expected
+    expect json.decode_strict<ModelBoard>(get_board("/days/{day.date}").body) == expected
 
-    sheet = reader().get("/days/{day.date}/tallies.csv")
+    sheet = get_day_sheet("/days/{day.date}")
     if expected.places.is_empty() {
       expect is_refused(sheet, 404, "no_shearers")
     } else {
@@ -1741,7 +1738,7 @@ fn expect_days_match(model: Model) {
 
 // One screen for each day, which has had its first event.
 fn connect_screens() -> List<OpenStream> {
-  screens = ShedDay.all.map(day => reader().stream("/days/{day.date}/live"))
+  screens = ShedDay.all.map(day => open_screen("/days/{day.date}"))
   for screen in screens { expect screen.next(500ms).header("event") == "changed" }
   screens
 }

@@ -1,6 +1,6 @@
 // The clients, the requests that they send, and ways to read the replies. Each route has one
-// helper, which ends with the day and the client. A test builds its own request only to send a body
-// or a query that these can't.
+// helper, whose last parameters say on which day and as whom. Tests build a request by hand only
+// where these won't do, as for a malformed body.
 import json
 import server/scenarios { OpenStream, Reply, TestClient, as_user }
 import ../../board { Board }
@@ -95,15 +95,29 @@ pub fn reopen(day: Str = today, client: TestClient = manager()) -> Reply {
   client.delete("{day}/sign-off")
 }
 
-pub fn todays_board() -> Reply { reader().get("{today}/board") }
-
-pub fn todays_rates() -> Reply { reader().get("{today}/rates") }
-
-pub fn day_sheet_rows() -> List<Text> {
-  reader().get("{today}/tallies.csv").body.trim_prefix("\u{feff}").lines().map(line => Text(line))
+pub fn get_board(day: Str = today, client: TestClient = reader()) -> Reply {
+  client.get("{day}/board")
 }
 
-pub fn get_pay(from: Str, to: Str) -> Reply { reader().get("/pay.csv?from={from}&to={to}") }
+pub fn get_rates(day: Str = today, client: TestClient = reader()) -> Reply {
+  client.get("{day}/rates")
+}
+
+pub fn get_day_sheet(day: Str = today, client: TestClient = reader()) -> Reply {
+  client.get("{day}/tallies.csv")
+}
+
+pub fn get_pay(from: Str, to: Str, client: TestClient = reader()) -> Reply {
+  client.get("/pay.csv?from={from}&to={to}")
+}
+
+pub fn open_screen(day: Str = today, client: TestClient = reader()) -> OpenStream {
+  client.stream("{day}/live")
+}
+
+pub fn day_sheet_rows() -> List<Text> {
+  get_day_sheet().body.trim_prefix("\u{feff}").lines().map(line => Text(line))
+}
 
 // The rows below the pay sheet's headings.
 pub fn pay_rows(from: Str, to: Str) -> List<Text> {
@@ -113,13 +127,13 @@ pub fn pay_rows(from: Str, to: Str) -> List<Text> {
 }
 
 pub fn todays_reads() -> List<Text> {
-  [todays_board().body, todays_rates().body, get_pay("2027-03-01", "2027-03-01").body]
+  [get_board().body, get_rates().body, get_pay("2027-03-01", "2027-03-01").body]
 }
 
 // What a screen shows next: it waits for an event, and then reads the board.
 pub fn next_board(screen: OpenStream) -> Reply {
   expect screen.next(500ms).header("event") == "changed"
-  todays_board()
+  get_board()
 }
 
 // A board in short, as in "1 Tama 52, 2 Bruce 50".
@@ -131,7 +145,7 @@ pub fn summary(shown: Reply) -> Text {
 
 // Who is on which stand, in ranking order, as in "Tama on 1, Hine on 2".
 pub fn gang_on(day: Str) -> Text {
-  json.decode<Board>(reader().get("{day}/board").body).places
+  json.decode<Board>(get_board(day).body).places
     .map(place => "{place.shearer} on {place.stand}")
     .join(", ")
 }

@@ -358,15 +358,17 @@ test "the contractor's sheet has the latest counts, and a blank for a run that w
   })
 }
 
-data PayRow is csv.Csv { shearer: Text, tally: Int }
+data DaySheetRow is csv.Csv { shearer: Text, tally: Int }
 
 test "a name can't shift the sheet's columns or run as a formula" {
   with_server(() => {
     _ = add_shearer(1, `Smith, "Gun" Jack`)
     _ = add_shearer(2, "=1+1")
     _ = count_out(1, 1, 50)
-    expect csv.decode<PayRow>(get_day_sheet().body, ',')
-      == [PayRow { shearer: `Smith, "Gun" Jack`, tally: 50 }, PayRow { shearer: "'=1+1", tally: 0 }]
+    expect csv.decode<DaySheetRow>(get_day_sheet().body, ',') == [
+      DaySheetRow { shearer: `Smith, "Gun" Jack`, tally: 50 },
+      DaySheetRow { shearer: "'=1+1", tally: 0 },
+    ]
   })
 }
 
@@ -1789,14 +1791,14 @@ test "the screens and the sheets agree with a plain model after any entries and 
 }
 
 // Drawn lists are mostly short, and a shearer in one seldom has both counts and marks to lose.
-test "they agree with it over two long days" (seed: u64) {
+test "the server agrees with the plain model over two long days" (seed: u64) {
   set_time_limit(5m)
   var rng = random.new(seed)
   compare_with_model(List.filled_by(150, _ => drawn_step(edit rng)))
 }
 
 // Drawn steps seldom leave both days signed off, with a sheep for most stands and runs.
-test "they agree with it when two full days are signed off" (seed: u64) {
+test "the server agrees with the plain model when two full days are signed off" (seed: u64) {
   set_time_limit(5m)
   var rng = random.new(seed), steps = List<Step>()
   names = List.filled_by(4, _ => Spelling.all[rng.below(Spelling.all.size)])
@@ -1817,7 +1819,7 @@ test "they agree with it when two full days are signed off" (seed: u64) {
 
 // Drawn steps seldom empty a day that was signed off. One day stops at each stage of that in turn,
 // and the other then goes through them all.
-test "they agree with it at every stage of emptying a day, before and after its sign-off" {
+test "the server agrees with the plain model at each stage of emptying a day, signed off or not" {
   set_time_limit(5m)
   (stopped, other) = each((ShedDay.monday, ShedDay.tuesday), (ShedDay.tuesday, ShedDay.monday))
   stages: List<Action> = [
@@ -1841,7 +1843,7 @@ test "they agree with it at every stage of emptying a day, before and after its 
 }
 
 // Drawn steps seldom carry a gang over to a day that has some of its names on other stands.
-test "they agree with it wherever a carried gang's names already are" {
+test "the server agrees with the plain model wherever a carried gang's names already are" {
   set_time_limit(5m)
   names: List<Spelling?> = [none, :loud_tama, :phoned_oneil, :bruce]
   var steps: List<Step> = [on_monday(2, :added(:oneil)), on_monday(1, :added(:tama))]

@@ -1,11 +1,13 @@
 // These tests break each rule in `State.rules` on purpose, since the routes never do.
 
 const date = time.Date.of(2027, 3, 1) else panic("that's a date")
+const next_date = time.Date.of(2027, 3, 2) else panic("that's a date")
 
-fn is_allowed(role: Int, before: State, after: State) -> Bool {
+// The name of the rule that refuses a change, if one does.
+fn broken_rule(before: State, after: State, role: Int = access.manager_role) -> Text? {
   var tx = saved_state.fake_tx("mere", Moment.epoch(), role)
   saved_state.run_rules(before, after, edit tx)
-  tx.broken_rule is none
+  tx.broken_rule.map(name => "{name}")
 }
 
 fn state_with(day: Day) -> State {
@@ -14,43 +16,11 @@ fn state_with(day: Day) -> State {
   state
 }
 
-test "only a manager changes a day" {
-  var day = Day()
-  day.add_shearer(1, "Tama")
-  expect is_allowed(access.manager_role, State {}, state_with(day))
-  expect not is_allowed(0, State {}, state_with(day))
-}
-
-test "a change to a day raises its revision" {
-  before = state_with(Day())
-  var day = Day()
-  day.add_shearer(1, "Tama")
-
-  var saved = copy before, unannounced = copy before
-  saved.save_day(date, day)
-  unannounced.days.put(date, SavedDay { day, revision: before.revision(date) })
-  expect is_allowed(access.manager_role, before, saved)
-  expect not is_allowed(access.manager_role, before, unannounced)
-  expect not is_allowed(access.manager_role, before, State {})
-}
-
-const next_date = time.Date.of(2027, 3, 2) else panic("that's a date")
-
-// The name of the rule that refuses a manager's change, if one does.
-fn broken_rule(before: State, after: State) -> Text? {
-  var tx = saved_state.fake_tx("mere", Moment.epoch(), access.manager_role)
-  saved_state.run_rules(before, after, edit tx)
-  tx.broken_rule.map(name => "{name}")
-}
-
-test "a change is to one date only" {
-  before = state_with(Day())
+fn rule_broken_by(was: Day, now: Day) -> Text? {
+  before = state_with(was)
   var after = copy before
-  after.save_day(next_date, Day())
-  expect broken_rule(before, after) is none
-
-  after.save_day(date, Day())
-  expect broken_rule(before, after) == "a change is to one date only"
+  after.save_day(date, now)
+  broken_rule(before, after)
 }
 
 // Each count is a stand, a run and a number of sheep. A stand with no count has no shearer.
@@ -64,11 +34,41 @@ fn day_with(counts: [(Stand, Run, Count)]) -> Day {
   day
 }
 
-fn rule_broken_by(was: Day, now: Day) -> Text? {
-  before = state_with(was)
+fn signed_off_day() -> Day {
+  var day = day_with([(1, 1, 50), (2, 2, 0)])
+  day.set_rate(1, "ewes", 23_550)
+  day.sign_off()
+  day
+}
+
+test "only a manager changes a day" {
+  var day = Day()
+  day.add_shearer(1, "Tama")
+  expect broken_rule(State {}, state_with(day)) is none
+  expect broken_rule(State {}, state_with(day), role: 0) == "only a manager changes a day"
+}
+
+test "a change to a day raises its revision" {
+  before = state_with(Day())
+  var day = Day()
+  day.add_shearer(1, "Tama")
+
+  var saved = copy before, unannounced = copy before
+  saved.save_day(date, day)
+  unannounced.days.put(date, SavedDay { day, revision: before.revision(date) })
+  expect broken_rule(before, saved) is none
+  expect broken_rule(before, unannounced) == "a change to a day raises its revision"
+  expect broken_rule(before, State {}) == "a change to a day raises its revision"
+}
+
+test "a change is to one date only" {
+  before = state_with(Day())
   var after = copy before
-  after.save_day(date, now)
-  broken_rule(before, after)
+  after.save_day(next_date, Day())
+  expect broken_rule(before, after) is none
+
+  after.save_day(date, Day())
+  expect broken_rule(before, after) == "a change is to one date only"
 }
 
 test "no count is lost" {
@@ -135,13 +135,6 @@ test "twin names that are already saved can be counted, and told apart" {
   counted.count_out(2, 1, 50)
   corrected.correct_name(2, "Tama R junior")
   for now in [counted, corrected] { expect rule_broken_by(twins, now) is none }
-}
-
-fn signed_off_day() -> Day {
-  var day = day_with([(1, 1, 50), (2, 2, 0)])
-  day.set_rate(1, "ewes", 23_550)
-  day.sign_off()
-  day
 }
 
 test "a signed-off day can only be reopened, and not corrected in the same change" {

@@ -1,14 +1,11 @@
 // These tests run the real server on a simulated network, disk and clock.
 import csv
 import json
-import random
 import tasks
 import server/access_test { Customer }
 import server/request_search
-import server/scenarios { OpenStream, Reply, TestClient, anonymous, as_user, kill, start }
+import server/scenarios { OpenStream, Reply, anonymous, as_user, kill, start }
 import ./board { Board }
-import ./scenes/helpers/drawn_entries { Entry, drawn_step }
-import ./scenes/helpers/plain_model { Model }
 import ./scenes/helpers/requests {
   add_shearer, carry_over, correct_name, count_out, day_sheet_rows, gang_on, get_board,
   get_day_sheet, get_pay, get_rates, is_refused, is_refused_naming, manager, next_board,
@@ -19,10 +16,7 @@ import ./scenes/helpers/sample_days {
   count_fifty_dollars, count_first_day, count_tama_and_hine, rate_first_day, sign_off_first_day,
   sign_off_gang,
 }
-import ./scenes/helpers/server {
-  Stop, manager_token, reader_token, restart_after, set_clock, with_server, with_server_on,
-}
-import ./scenes/model_comparison { expect_days_match }
+import ./scenes/helpers/server { manager_token, reader_token, restart_after, with_server }
 
 with scenarios
 
@@ -79,20 +73,6 @@ test "a name that differs only by its apostrophe is the same name, and is shown 
     expect is_refused(correct_name(4, "O\u{2bc}Neil"), 409, "name_taken")
     expect correct_name(3, "O’Neil").status() == 204
     expect summary(get_board()) == "1 O’Neil 0, 2 ONeil 0"
-  })
-}
-
-// Saved by a build that told apostrophes apart, with "O'Neil" on stand 1 and "O’Neil" on stand 2.
-// The empty space at the end of state.1 is cut off.
-const saved_twins: [(Str, [u8])] = embed "../test/saved_twins/"
-
-test "a day that was saved with twin names opens, takes counts and can be corrected" {
-  with_server_on(saved_twins, () => {
-    expect summary(get_board()) == "1 O'Neil 0, 2 O’Neil 0"
-    expect count_out(1, 1, 50).status() == 204 and count_out(2, 1, 49).status() == 204
-    expect correct_name(2, "O’Neil J").status() == 204
-    expect is_refused(correct_name(2, "O’Neil"), 409, "name_taken")
-    expect summary(get_board()) == "1 O'Neil 50, 2 O’Neil J 49"
   })
 }
 
@@ -155,20 +135,6 @@ test "a day is still there a year later, and can be corrected" {
     expect summary(get_board()) == "1 Tama 50"
     expect recount(1, 1, 51).status() == 204
     expect summary(get_board()) == "1 Tama 51"
-  })
-}
-
-test "a late retry of a recount doesn't undo the next one" {
-  delay = each(0s, 25h, 72h)
-  with_server(() => {
-    _ = add_shearer(1, "Tama")
-    _ = count_out(1, 1, 50)
-    retrying = under_key("first-recount")
-    expect recount(1, 1, 51, client: retrying).status() == 204
-    expect recount(1, 1, 52).status() == 204
-    scenarios.wait(delay)
-    expect recount(1, 1, 51, client: retrying).status() == 204
-    expect get_board().int_at("places.0.tally") == 52
   })
 }
 
@@ -587,113 +553,6 @@ test "a signed-off day refuses every entry ahead of other refusals, but not a sa
   })
 }
 
-test "a reopened day takes corrections, and isn't closed by a retry of its sign-off" {
-  with_server(() => {
-    count_first_day()
-    rate_first_day()
-    expect is_refused(reopen(), 409, "not_signed_off")
-    signing = under_key("sign-off")
-    reopening = under_key("reopen")
-    expect sign_off(client: signing).status() == 204
-
-    expect reopen(client: reader()).status() == 403
-    expect reopen(client: reopening).status() == 204
-    expect is_refused(reopen(), 409, "not_signed_off")
-    expect sign_off(client: signing).status() == 204
-    expect get_rates().body.starts_with(`{"signed_off":false,"sign_offs":1,`)
-
-    expect recount(2, 2, 49).status() == 204 and sign_off().status() == 204
-    expect reopen(client: reopening).status() == 204
-    expect get_rates().body.starts_with(`{"signed_off":true,"sign_offs":2,`)
-  })
-}
-
-fn expect_retries_change_nothing() {
-  expect recount(1, 1, count: 51, replaces: 50, client: under_key("a")).status() == 204
-  expect recount(1, 1, 52, client: under_key("b")).status() == 204
-  expect reopen(client: under_key("c")).status() == 204
-  expect is_refused(count_out(1, 1, 50, tomorrow, under_key("a")), 409, "key_reused")
-  expect summary(get_board()) == "1 Tama 53"
-  expect get_rates().body.starts_with(`{"signed_off":true,"sign_offs":2,`)
-}
-
-test "setting a clock that started in 1970 doesn't let a retry undo a newer entry" {
-  with_server(() => {
-    set_clock("1970-01-01")
-    count_fifty_dollars()
-    expect recount(1, 1, count: 51, replaces: 50, client: under_key("a")).status() == 204
-    expect recount(1, 1, 52, client: under_key("b")).status() == 204
-      and recount(1, 1, 53).status() == 204
-    expect sign_off().status() == 204 and reopen(client: under_key("c")).status() == 204
-    expect sign_off().status() == 204
-    expect get_board().header("date").contains("01 Jan 1970")
-
-    set_clock("2027-03-01")
-    expect_retries_change_nothing()
-    restart_after(:shutdown)
-    expect_retries_change_nothing()
-
-    set_clock("2067-03-01")
-    scenarios.wait(2h)
-    expect get_board().header("date").contains("01 Mar 2067")
-    expect_retries_change_nothing()
-    set_clock("2027-03-01")
-    expect_retries_change_nothing()
-  })
-}
-
-test "a replaced name is erased from the disk within a day, though the store's clock is stopped" {
-  with_server(() => {
-    expect add_shearer(1, "Bruce").status() == 204 and correct_name(1, "Tama").status() == 204
-    expect scenarios.count_files_containing("Bruce") > 0
-    scenarios.wait(24h)
-    expect scenarios.count_files_containing("Bruce") == 0
-  })
-}
-
-// On the evening of 2027-01-07, each release counted Tama out at 50 and recounted him to 51 under
-// the key "k". The first gave a key one day, and the second 31 years. Each state.1 has its empty
-// end cut off.
-const saved_by_cddc399: [(Str, [u8])] = embed "../test/saved_key_cddc399/"
-const saved_by_235f0eb: [(Str, [u8])] = embed "../test/saved_key_235f0eb/"
-
-// The server is first started on that date, and then recounts Tama to 52.
-fn with_old_key(upgraded_on: Str, scene: fn()) {
-  with_server_on(if each(false, true) { saved_by_235f0eb } else { saved_by_cddc399 }, false, () => {
-    set_clock(upgraded_on)
-    start([])
-    expect summary(get_board()) == "1 Tama 51" and recount(1, 1, 52).status() == 204
-    scene()
-  })
-}
-
-fn expect_old_key_is_kept() {
-  expect recount(1, 1, 51, client: under_key("k")).status() == 204
-  expect summary(get_board()) == "1 Tama 52"
-  expect is_refused(recount(1, 1, 53, client: under_key("k")), 409, "key_reused")
-}
-
-test "a key that an earlier release saved still works 60 days after the upgrade" {
-  with_old_key("2027-01-08", () => {
-    expect_old_key_is_kept()
-    scenarios.wait(60 * 24h)
-    expect_old_key_is_kept()
-  })
-}
-
-test "a day that was saved with twin names is open, and is signed off once they're told apart" {
-  with_server_on(saved_twins, () => {
-    expect get_rates().body == `{"signed_off":false,"sign_offs":0,"rates":[]}`
-    expect is_refused(sign_off(), 409, "name_taken")
-
-    _ = count_out(1, 1, 50)  // The names are refused ahead of the missing rate.
-    expect is_refused(sign_off(), 409, "name_taken")
-    _ = recount(1, 1, 0)
-    expect correct_name(2, "O’Neil J").status() == 204 and sign_off().status() == 204
-    expect pay_rows("2027-03-01", "2027-03-01").is_empty()
-  })
-}
-
 test "the pay sheet has a row for each class and rate, and each shearer's total on his last" {
   with_server(() => {
     sign_off_first_day()
@@ -966,20 +825,6 @@ test "a carry-over brings the names and nothing else, and leaves the other day a
   })
 }
 
-test "a shearer who was taken off comes back with a new carry-over, but not with a retry" {
-  with_server(() => {
-    sign_off_gang()
-    keyed = under_key("carry")
-    expect carry_over("2027-03-01", tomorrow, keyed).status() == 204
-    expect remove_shearer(5, tomorrow).status() == 204
-
-    expect carry_over("2027-03-01", tomorrow, keyed).status() == 204
-    expect gang_on(tomorrow) == "Tama on 1, Hine on 2"
-    expect carry_over("2027-03-01", tomorrow).status() == 204
-    expect gang_on(tomorrow) == "Tama on 1, Hine on 2, O’Neil on 5"
-  })
-}
-
 test "a carry-over leaves a taken stand as it is, and may have nobody to add" {
   with_server(() => {
     sign_off_gang()
@@ -1058,19 +903,6 @@ test "a shearer who is already on another stand stays there, and the rest are ca
     for (stand, name) in [(3, " TAMA"), (4, "o'neil")] { _ = add_shearer(stand, name, tomorrow) }
     expect carry_over("2027-03-01", tomorrow).status() == 204
     expect gang_on(tomorrow) == "Hine on 2,  TAMA on 3, o'neil on 4"
-  })
-}
-
-test "of twin names that an older release saved, just the one with the lowest free stand is carried" {
-  with_server_on(saved_twins, () => {
-    expect carry_over("2027-03-01", tomorrow).status() == 204
-    expect gang_on(tomorrow) == "O'Neil on 1"
-
-    third = "/days/2027-03-03"
-    _ = add_shearer(1, "Wi", third)
-    expect carry_over("2027-03-01", third).status() == 204
-    expect gang_on(third) == "Wi on 1, O’Neil on 2"
-    expect gang_on(today) == "O'Neil on 1, O’Neil on 2"
   })
 }
 
@@ -1401,64 +1233,5 @@ test "the server won't start without both lists of tokens" {
   only_list = each("MANAGER_TOKENS=mere:{manager_token}", "READER_TOKENS=wall:{reader_token}")
   scenarios.run(main, autostart: false, settings: [only_list], () => {
     expect scenarios.start_command("").wait_for_exit(5s) == 2
-  })
-}
-
-type DaysLate = Int where 0 <= it <= 3_650
-
-// A scene's disk can't date its files after 2262.
-type Year = Int where 1900 <= it <= 2250
-
-fn set_year(to: Year?) {
-  if to is some(year) { set_clock("{year}-01-01") }
-}
-
-// The clock is set before each half of the entries, before the wait and before the retries.
-test "retrying any saved entry changes nothing, however late and whatever the clock does" (
-  seed: u64,
-  days: DaysLate,
-  years: [Year?; 4],
-  stop: Stop?,
-) {
-  set_time_limit(5m)
-  var rng = random.new(seed)
-  entries = List.filled_by(60, _ => drawn_step(edit rng).entry)
-  with_server(() => {
-    var model = Model {}, saved = List<(Entry, TestClient)>()
-    for i, entry in entries {
-      if i % 30 == 0 { set_year(years[i / 30]) }
-      client = under_key("entry-{i}")
-      is_saved = entry.send(client).status() == 204
-      expect is_saved == (model.refusal(entry) is none)
-      if is_saved {
-        model.accept(entry)
-        saved.push((entry, client))
-      }
-    }
-
-    set_year(years[2])
-    scenarios.wait(days * 24h, jumps: 10)
-    if stop is some(how) { restart_after(how) }
-
-    set_year(years[3])
-    for (entry, client) in saved.reversed() {
-      expect entry.send(client).status() == 204
-      expect_days_match(model)
-    }
-  })
-}
-
-test "a key that an earlier release saved is kept, whenever the upgrade is and whatever follows" (
-  upgraded_in: Year,
-  later: [(Year?, Stop?); 3],
-) {
-  set_time_limit(5m)
-  with_old_key("{upgraded_in}-01-01", () => {
-    for (year, stop) in later {
-      set_year(year)
-      scenarios.wait(25h, jumps: 10)
-      if stop is some(how) { restart_after(how) }
-      expect_old_key_is_kept()
-    }
   })
 }

@@ -34,3 +34,10 @@ pub fn set_clock(date: Str) {
   scenarios.move_clock((midnight - Clock.now()) / 2)
   scenarios.move_clock(midnight - Clock.now())
 }
+
+// A scene's disk can't date its files after 2262.
+pub type Year = Int where 1900 <= it <= 2250
+
+pub fn set_year(to: Year?) {
+  if to is some(year) { set_clock("{year}-01-01") }
+}

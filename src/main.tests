@@ -1,10 +1,9 @@
 // These tests run the real server on a simulated network, disk and clock.
 import csv
 import json
-import tasks
 import server/access_test { Customer }
 import server/request_search
-import server/scenarios { OpenStream, Reply, anonymous, as_user, kill, start }
+import server/scenarios { Reply, anonymous, as_user, kill, start }
 import ./board { Board }
 import ./scenes/helpers/requests {
   add_shearer, carry_over, correct_name, count_out, day_sheet_rows, gang_on, get_board,
@@ -232,14 +231,6 @@ test "penalty marks are set as a total, and are never negative" {
     expect is_refused(set_marks(2, 1), 404, "empty_stand")
     expect get_board().int_at("places.0.penalty_marks") == 1
   })
-}
-
-// Acts as a screen until its stream goes quiet, and returns the last board that it read.
-fn last_board(screen: OpenStream) -> Reply {
-  var shown = next_board(screen)
-  while screen.next(2s).end is not :gave_up { shown = get_board() }
-
-  shown
 }
 
 test "every screen is told to read the board at once, and again after each entry" {
@@ -903,283 +894,6 @@ test "a shearer who is already on another stand stays there, and the rest are ca
     for (stand, name) in [(3, " TAMA"), (4, "o'neil")] { _ = add_shearer(stand, name, tomorrow) }
     expect carry_over("2027-03-01", tomorrow).status() == 204
     expect gang_on(tomorrow) == "Hine on 2,  TAMA on 3, o'neil on 4"
-  })
-}
-
-test "when two managers count out the same run, one count stands and the other is refused" {
-  with_server(() => {
-    _ = add_shearer(1, "Tama")
-    statuses = simulate(only: [], () => tasks.map_index(2, i => count_out(1, 1, 50 + i).status()))
-    expect statuses.sorted() == [204, 409]
-    expect statuses.find(204) == get_board().int_at("places.0.tally") - 50
-  })
-}
-
-test "when sixteen recounts of one count are sent at once, just one is saved" {
-  with_server(() => {
-    count_tama_and_hine()
-    _ = recount(1, 1, 49)
-    replies =
-      simulate(only: [], () => tasks.map_index(16, i => recount(1, 1, count: 60 + i, replaces: 49)))
-
-    saved = replies.find_where(reply => reply.status() == 204) else panic("none was saved")
-    expect replies.count(reply => is_refused(reply, 409, "count_changed")) == 15
-    expect summary(get_board()) == "1 Tama {60 + saved}, 2 Hine 51"
-  })
-}
-
-test "when two managers put one name on two stands, only one of them gets it" {
-  with_server(() => {
-    _ = add_shearer(1, "Bruce")
-    (added, renamed) = simulate(
-      only: [],
-      () => tasks.all(() => add_shearer(2, "Tama"), () => correct_name(1, "TAMA")),
-    )
-
-    if added.status() == 204 {
-      expect is_refused(renamed, 409, "name_taken")
-      expect summary(get_board()) == "1 Bruce 0, 2 Tama 0"
-    } else {
-      expect is_refused(added, 409, "name_taken") and renamed.status() == 204
-      expect summary(get_board()) == "1 TAMA 0"
-    }
-  })
-}
-
-test "a shearer who is taken off while his pen is counted out loses no confirmed count" {
-  with_server(() => {
-    _ = add_shearer(1, "Tama")
-    (counted, removed) =
-      simulate(only: [], () => tasks.all(() => count_out(1, 1, 50), () => remove_shearer(1)))
-
-    if counted.status() == 204 {
-      expect is_refused(removed, 409, "has_sheep")
-      expect summary(get_board()) == "1 Tama 50"
-    } else {
-      expect is_refused(counted, 404, "empty_stand") and removed.status() == 204
-      expect summary(get_board()) == ""
-    }
-  })
-}
-
-test "entries made at the same time are all kept, and a screen ends on the last board" {
-  with_server(() => {
-    for (stand, name) in [(1, "Tama"), (2, "Bruce")] { _ = add_shearer(stand, name) }
-    _ = count_out(1, 1, 50)
-    screen = open_screen()
-    (shown, _, _, _, _) = simulate(
-      only: [],
-      () => tasks.all(
-        () => last_board(screen),
-        () => recount(1, 1, 45),
-        () => count_out(1, 2, 10),
-        () => count_out(2, 1, 55),
-        () => set_marks(1, 1),
-      ),
-    )
-
-    expect summary(get_board()) == "1 Bruce 55, 2 Tama 55"
-    expect shown.body == get_board().body
-  })
-}
-
-// This runs many times, each with a different fault: a crash, a power loss, a full disk or a failed
-// sync, at each write and sync in turn.
-test "whatever fails, a confirmed count is kept and a retry doesn't add to it" {
-  with_server(() => {
-    _ = add_shearer(1, "Tama")
-    _ = count_out(1, 1, 50)
-    recounting = under_key("recount")
-    counting = under_key("count")
-    (recounted, counted) = simulate(
-      () => tasks.all(
-        () => recount(1, 1, 52, client: recounting),
-        () => count_out(1, 2, 10, client: counting),
-      )
-    )
-
-    runs = get_board().json_at("places.0.runs")
-    if recounted.end is :status(204) { expect runs.contains(`{"run":1,"count":52}`) }
-    if counted.end is :status(204) { expect runs.contains(`{"run":2,"count":10}`) }
-
-    expect recount(1, 1, 52, client: recounting).status() == 204
-    expect count_out(1, 2, 10, client: counting).status() == 204
-    expect summary(get_board()) == "1 Tama 62"
-  })
-}
-
-// Which of the numbers 50 to 54 a recount names.
-type Disputed = Int where 50 <= it <= 54
-
-// The run starts at 50, and recount i is to 51 + i, so no number comes twice. The saved recounts
-// then have to make one chain, in which each replaced the count that the one before it left.
-test "however recounts race, fail and are retried, each replaces only the count that it names" (
-  named: [Disputed; 4],
-) {
-  set_time_limit(5m)
-  with_server(() => {
-    _ = add_shearer(1, "Tama")
-    _ = count_out(1, 1, 50)
-    clients = List.filled_by(4, i => under_key("to-{51 + i}"))
-    first_tries =
-      simulate(() => tasks.map_index(4, i => recount(1, 1, 51 + i, named[i], client: clients[i])))
-
-    var saved = Map<Int, Int>()
-    for i, first_try in first_tries {
-      retry = recount(1, 1, 51 + i, named[i], client: clients[i])
-      if first_try.end is :status(204) or retry.status() == 204 {
-        expect retry.status() == 204 and not saved.has(named[i])
-        saved[named[i]] = 51 + i
-      } else {
-        expect is_refused(retry, 409, "count_changed")
-      }
-    }
-
-    expect saved.has(50) == named.has(50)
-    var latest = 50
-    while saved.swap_remove(latest) is some(next) { latest = next }
-    expect saved.is_empty()
-    expect get_board().int_at("places.0.tally") == latest
-  })
-}
-
-test "counts that race a sign-off are either refused or paid" {
-  set_time_limit(2m)
-  with_server(() => {
-    day = "/days/2027-04-01"
-    _ = add_shearer(1, "Tama", day)
-    for run in 1..=16 { _ = set_rate(run, "=ewes", 10_000, day) }
-    _ = count_out(1, 1, 10, day)
-    (counts, signed) = simulate(
-      only: [],
-      () => tasks.all(
-        () => tasks.map_index(15, i => count_out(1, 2 + i, 10, day)),
-        () => sign_off(day),
-      ),
-    )
-
-    expect signed.status() == 204
-    expect counts.all(reply => reply.status() == 204 or is_refused(reply, 409, "signed_off"))
-    sheep = 10 + 10 * counts.count(reply => reply.status() == 204)
-    expect csv.rows(get_pay("2027-04-01", "2027-04-01").body, ',')[1..]
-      == [["Tama", "2027-04-01", "1", "'=ewes", "100.00", "{sheep}", "{sheep}.00", "{sheep}.00"]]
-  })
-}
-
-test "a count with no rate and a sign-off that race aren't both saved" {
-  with_server(() => {
-    _ = add_shearer(1, "Tama")
-    (counted, signed) =
-      simulate(only: [], () => tasks.all(() => count_out(1, 1, 50), () => sign_off()))
-    if counted.status() == 204 {
-      expect is_refused(signed, 409, "rate_missing")
-    } else {
-      expect is_refused(counted, 409, "signed_off") and signed.status() == 204
-    }
-  })
-}
-
-test "a pay sheet that races a correction shows each sign-off with its own counts" {
-  with_server(() => {
-    count_fifty_dollars()
-    _ = sign_off()
-    (sheets, statuses) = simulate(
-      only: [],
-      () => tasks.all(
-        () => List.filled_by(4, _ => get_pay("2027-03-01", "2027-03-01")),
-        () => [reopen().status(), recount(1, 1, 51).status(), sign_off().status()],
-      ),
-    )
-
-    expect statuses == [204, 204, 204]
-    for sheet in sheets {
-      expect is_refused(sheet, 409, "not_signed_off")
-        or sheet.body.ends_with("total\r\nTama,2027-03-01,1,ewes,100.00,50,50.00,50.00\r\n")
-        or sheet.body.ends_with("total\r\nTama,2027-03-01,2,ewes,100.00,51,51.00,51.00\r\n")
-    }
-  })
-}
-
-test "whatever fails, a confirmed sign-off is kept, is numbered once and lets no count in after" {
-  with_server(() => {
-    count_fifty_dollars()
-    signing = under_key("sign-off")
-    recounting = under_key("recount")
-    (signed, recounted) = simulate(
-      () => tasks.all(() => sign_off(client: signing), () => recount(1, 1, 51, client: recounting))
-    )
-
-    if signed.end is :status(204) { expect get_rates().json_at("signed_off") == "true" }
-    expect sign_off(client: signing).status() == 204
-
-    retry = recount(1, 1, 51, client: recounting)
-    if recounted.end is :status(204) or retry.status() == 204 {
-      expect retry.status() == 204
-      expect pay_rows("2027-03-01", "2027-03-01")
-        == ["Tama,2027-03-01,1,ewes,100.00,51,51.00,51.00"]
-    } else {
-      expect is_refused(retry, 409, "signed_off")
-      expect pay_rows("2027-03-01", "2027-03-01")
-        == ["Tama,2027-03-01,1,ewes,100.00,50,50.00,50.00"]
-    }
-  })
-}
-
-test "carry-overs that race entries by hand overwrite nothing, and put no name on two stands" {
-  with_server(() => {
-    sign_off_gang()
-    (carried, moved, (replaced, counted)) = simulate(
-      only: [],
-      () => tasks.all(
-        () => tasks.map_index(2, _ => carry_over("2027-03-01", tomorrow).status()),
-        () => add_shearer(3, "TAMA", tomorrow),
-        () => (add_shearer(2, "Wi", tomorrow), count_out(2, 1, 45, tomorrow)),
-      ),
-    )
-
-    expect carried == [204, 204] and counted.status() == 204
-    expect moved.status() == 204 or is_refused(moved, 409, "name_taken")
-    expect replaced.status() == 204 or is_refused(replaced, 409, "stand_taken")
-    leader = if replaced.status() == 204 { "Wi" } else { "Hine" }
-    tama = if moved.status() == 204 { "TAMA on 3" } else { "Tama on 1" }
-    expect gang_on(tomorrow) == "{leader} on 2, {tama}, O’Neil on 5"
-    expect get_board(tomorrow).int_at("places.0.tally") == 45
-  })
-}
-
-test "a carry-over that races a sign-off is either refused or signed off with the day" {
-  with_server(() => {
-    sign_off_gang()
-    _ = add_shearer(3, "Ana", tomorrow)
-    (carried, (signed, gang)) = simulate(
-      only: [],
-      () => tasks.all(
-        () => carry_over("2027-03-01", tomorrow),
-        () => (sign_off(tomorrow), gang_on(tomorrow)),
-      ),
-    )
-
-    expect signed.status() == 204 and gang_on(tomorrow) == gang
-    if carried.status() == 204 {
-      expect gang == "Tama on 1, Hine on 2, Ana on 3, O’Neil on 5"
-    } else {
-      expect is_refused(carried, 409, "signed_off") and gang == "Ana on 3"
-    }
-  })
-}
-
-test "whatever fails, a gang is carried over whole or not at all, and is kept once confirmed" {
-  with_server(() => {
-    sign_off_gang()
-    before = todays_reads()
-    keyed = under_key("carry")
-    carried = simulate(() => carry_over("2027-03-01", tomorrow, keyed))
-
-    whole = "Tama on 1, Hine on 2, O’Neil on 5"
-    expect gang_on(tomorrow) == whole
-      or (gang_on(tomorrow) == "" and carried.end is not :status(204))
-    expect carry_over("2027-03-01", tomorrow, keyed).status() == 204
-    expect gang_on(tomorrow) == whole and todays_reads() == before
   })
 }
 

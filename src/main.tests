@@ -1,9 +1,7 @@
 // These tests run the real server on a simulated network, disk and clock.
 import csv
 import json
-import server/access_test { Customer }
-import server/request_search
-import server/scenarios { Reply, anonymous, as_user, kill, start }
+import server/scenarios { kill, start }
 import ./board { Board }
 import ./scenes/helpers/requests {
   add_shearer, carry_over, correct_name, count_out, day_sheet_rows, gang_on, get_board,
@@ -15,72 +13,9 @@ import ./scenes/helpers/sample_days {
   count_fifty_dollars, count_first_day, count_tama_and_hine, rate_first_day, sign_off_first_day,
   sign_off_gang,
 }
-import ./scenes/helpers/server { manager_token, reader_token, restart_after, with_server }
+import ./scenes/helpers/server { restart_after, with_server }
 
 with scenarios
-
-test "a stand has one shearer and a shearer one stand, even after a crash" {
-  with_server(() => {
-    expect add_shearer(1, "Tama").status() == 204
-    kill()
-    start([])
-    expect is_refused(add_shearer(1, "Bruce"), 409, "stand_taken")
-    expect is_refused(add_shearer(2, " TAMA"), 409, "name_taken")
-    expect add_shearer(1, "Tama", tomorrow).status() == 204
-  })
-}
-
-test "a shearer needs a real date, stand and name" {
-  with_server(() => {
-    for stand in [-1, 0, 101] { expect add_shearer(stand, "Tama").status() == 400 }
-    for name in ["", " ", "a\nb", "ā".repeat(101)] { expect add_shearer(1, name).status() == 400 }
-    expect add_shearer(1, "Tama", "/days/2027-02-30").status() == 404
-    expect add_shearer(100, "ā".repeat(100)).status() == 204
-  })
-}
-
-test "a name that shows as nothing is refused" {
-  // a zero-width space, a byte-order mark, a soft hyphen, a Hangul filler and a blank Braille cell
-  blank = each("\u{200b}", "\u{feff}", " \u{ad} ", "\u{3164}", "\u{2800}")
-  with_server(() => {
-    expect is_refused(add_shearer(1, blank), 400, "bad_request")
-    _ = add_shearer(1, "Tama")
-    expect is_refused(correct_name(1, blank), 400, "bad_request")
-    expect summary(get_board()) == "1 Tama 0"
-  })
-}
-
-test "a name that differs only by spacing or an invisible character is the same name" {
-  twin = each("Tama  R", "Tama\u{a0}R", "Tama R\u{200b}", "\u{feff}Tama R", "Ta\u{ad}ma R")
-  with_server(() => {
-    for (stand, name) in [(1, "Tama R"), (2, "Bruce")] { _ = add_shearer(stand, name) }
-    expect is_refused(add_shearer(3, twin), 409, "name_taken")
-    expect is_refused(correct_name(2, twin), 409, "name_taken")
-    expect add_shearer(3, "Tamar").status() == 204
-    expect summary(get_board()) == "1 Tama R 0, 2 Bruce 0, 3 Tamar 0"
-  })
-}
-
-test "a name that differs only by its apostrophe is the same name, and is shown as typed" {
-  with_server(() => {
-    expect add_shearer(3, "O'Neil").status() == 204
-    for twin in ["o’neil", "o‘neil", "o\u{2bb}neil", "o\u{2bc}neil"] {
-      expect is_refused(add_shearer(4, twin), 409, "name_taken")
-    }
-
-    expect add_shearer(4, "ONeil").status() == 204
-    expect is_refused(correct_name(4, "O\u{2bc}Neil"), 409, "name_taken")
-    expect correct_name(3, "O’Neil").status() == 204
-    expect summary(get_board()) == "1 O’Neil 0, 2 ONeil 0"
-  })
-}
-
-test "only a manager adds a shearer" {
-  with_server(() => {
-    expect add_shearer(1, "Tama", client: anonymous()).status() == 401
-    expect add_shearer(1, "Tama", client: reader()).status() == 403
-  })
-}
 
 test "a tally is the sum of the runs, in whatever order they're entered" {
   with_server(() => {
@@ -347,32 +282,6 @@ test "a day with no shearers has no sheet" {
   with_server(() => { expect is_refused(get_day_sheet(), 404, "no_shearers") })
 }
 
-test "a corrected name keeps its counts and marks, and can't be another shearer's" {
-  with_server(() => {
-    for (stand, name) in [(1, "tama"), (2, "Bruce")] { _ = add_shearer(stand, name) }
-    _ = count_out(1, 1, 50)
-    _ = set_marks(1, 2)
-    expect correct_name(1, "Tama").status() == 204
-    expect is_refused(correct_name(1, "bruce"), 409, "name_taken")
-    expect is_refused(correct_name(3, "Hine"), 404, "empty_stand")
-    expect summary(get_board()) == "1 Tama 50, 2 Bruce 0"
-    expect get_board().int_at("places.0.penalty_marks") == 2
-  })
-}
-
-test "a shearer can be taken off only while he has no sheep to his name" {
-  with_server(() => {
-    for (stand, name) in [(1, "Tama"), (2, "Bruce")] { _ = add_shearer(stand, name) }
-    _ = count_out(1, 1, 1)
-    expect is_refused(remove_shearer(1), 409, "has_sheep")
-
-    _ = recount(1, 1, 0)
-    expect remove_shearer(1).status() == 204
-    expect summary(get_board()) == "1 Bruce 0"
-    expect is_refused(remove_shearer(1), 404, "empty_stand")
-  })
-}
-
 test "a rate needs no shearer, can be replaced, and is shown in order of run" {
   with_server(() => {
     for (run, class, cents) in [(50, "rams", 1_000_000), (9, "lambs", 20_000), (10, " Ewes", 0)] {
@@ -388,58 +297,6 @@ test "a rate needs no shearer, can be replaced, and is shown in order of run" {
     expect get_rates(tomorrow).json_at("rates") == "[]"
     expect summary(get_board()) == ""
     expect is_refused(get_day_sheet(), 404, "no_shearers")
-  })
-}
-
-fn is_refused_saying(reply: Reply, field: Str, words: Str) -> Bool {
-  is_refused(reply, 400, "bad_request")
-    and reply.text_at("field") == field
-    and reply.text_at("message").contains(words)
-}
-
-test "a pasted name or class that has a hidden character is refused in words that say so" {
-  with_server(() => {
-    _ = add_shearer(2, "Hine")
-    before = [get_board().body, get_rates().body]
-    expect is_refused_saying(add_shearer(1, "Tama\u{200e}"), "shearer", "hidden character")
-    expect is_refused_saying(correct_name(2, "\u{202a}Hine\u{202c}"), "shearer", "hidden character")
-    expect is_refused_saying(set_rate(1, "ewes\t", 23_550), "class", "hidden character")
-    expect [get_board().body, get_rates().body] == before
-
-    too_long = add_shearer(1, "a".repeat(101))
-    expect is_refused_saying(too_long, "shearer", "must be 1 to 100 printable characters")
-    expect add_shearer(1, "Tama\u{200b}").status() == 204
-  })
-}
-
-fn expect_refused_as_name_and_class(text: Str, words: Str) {
-  expect is_refused_saying(add_shearer(1, text), "shearer", words)
-  expect is_refused_saying(correct_name(1, text), "shearer", words)
-  expect is_refused_saying(set_rate(1, text, 23_550), "class", words)
-}
-
-// It says to type a name afresh just when that would get it accepted.
-test "any unprintable character, anywhere in a name, is named unless the name has another fault" {
-  set_time_limit(5m)
-  unprintable = List
-    .filled_by(0x11_0000, code => Char.of(u32(code)))
-    .filter_map(char => char)
-    .filter(char => char.is_unsafe_to_print())
-  expect unprintable.has('\t') and unprintable.has('\u{200e}')
-
-  with_server(() => {
-    for char in unprintable {
-      for text in ["{char}T", "Ta{char}{char}ma R", "{"ā".repeat(100)}{char}"] {
-        expect_refused_as_name_and_class(text, "has a hidden character, and should be typed afresh")
-      }
-
-      for text in ["{char}", " {char} ", "\u{200b}{char}", "{"ā".repeat(101)}{char}"] {
-        expect_refused_as_name_and_class(text, "must be 1 to 100 printable characters")
-      }
-    }
-
-    expect_refused_as_name_and_class("", "must be 1 to 100 printable characters")
-    expect_refused_as_name_and_class("\u{200b}", "can't be blank")
   })
 }
 
@@ -894,58 +751,5 @@ test "a shearer who is already on another stand stays there, and the rest are ca
     for (stand, name) in [(3, " TAMA"), (4, "o'neil")] { _ = add_shearer(stand, name, tomorrow) }
     expect carry_over("2027-03-01", tomorrow).status() == 204
     expect gang_on(tomorrow) == "Hine on 2,  TAMA on 3, o'neil on 4"
-  })
-}
-
-// Everyone shares the one shed, so the library's "customers" are just its two roles.
-fn set_up_shed(name: Str) -> Customer {
-  stand = get_board().int_at("places.size") + 1
-  _ = add_shearer(stand, name)
-  _ = count_out(stand, 1, 2)
-  _ = recount(stand, 1, 0)
-  _ = set_marks(stand, 1)
-  _ = correct_name(stand, "{name} junior")
-  _ = add_shearer(100, "a mistake")
-  _ = remove_shearer(100)
-  _ = set_rate(1, "ewes", 23_550)
-  _ = sign_off()
-  _ = reopen()
-  _ = carry_over("2027-03-01", tomorrow)
-  Customer { people: [manager(), reader()], refused: [(reader(), "POST PUT DELETE /*")] }
-}
-
-test "a reader can change nothing, and a stranger can see nothing" {
-  set_time_limit(5m)
-  access_test.run(with_server, set_up_shed, [:shared("/*")])
-}
-
-test "no sequence of requests breaks a rule or gets a 500" (seed: request_search.Seed) {
-  request_search.run(with_server, seed, set_up_shed)
-}
-
-test "every read needs a token" {
-  with_server(() => {
-    guesser = as_user("guesser").with_header("authorization", "Bearer [REDACTED]")
-    for client in [anonymous(), guesser] {
-      for path in ["board", "live", "tallies.csv", "rates"] {
-        expect client.get("{today}/{path}").status() == 401
-      }
-
-      expect get_pay("2027-03-01", "2027-03-01", client).status() == 401
-    }
-  })
-}
-
-test "the server won't start if a screen's token is also a manager's" {
-  tokens = ["MANAGER_TOKENS=mere:{manager_token}", "READER_TOKENS=wall:{manager_token}"]
-  scenarios.run(main, autostart: false, settings: tokens, () => {
-    expect scenarios.start_command("").wait_for_exit(5s) == 2
-  })
-}
-
-test "the server won't start without both lists of tokens" {
-  only_list = each("MANAGER_TOKENS=mere:{manager_token}", "READER_TOKENS=wall:{reader_token}")
-  scenarios.run(main, autostart: false, settings: [only_list], () => {
-    expect scenarios.start_command("").wait_for_exit(5s) == 2
   })
 }

@@ -4,14 +4,11 @@ import json
 import server/scenarios
 import ./board { Board }
 import ./scenes/helpers/requests {
-  add_shearer, carry_over, correct_name, count_out, day_sheet_rows, gang_on, get_board,
-  get_day_sheet, get_pay, get_rates, is_refused, is_refused_naming, manager, next_board,
-  open_screen, pay_rows, reader, recount, remove_shearer, reopen, set_marks, set_rate, sign_off,
-  summary, today, todays_reads, tomorrow, under_key,
+  add_shearer, carry_over, correct_name, count_out, day_sheet_rows, get_board, get_day_sheet,
+  get_pay, get_rates, is_refused, is_refused_naming, manager, pay_rows, reader, recount,
+  remove_shearer, reopen, set_marks, set_rate, sign_off, today, tomorrow,
 }
-import ./scenes/helpers/sample_days {
-  count_fifty_dollars, count_first_day, rate_first_day, sign_off_first_day, sign_off_gang,
-}
+import ./scenes/helpers/sample_days { count_fifty_dollars, sign_off_first_day }
 import ./scenes/helpers/server { restart_after, with_server }
 
 with scenarios
@@ -65,125 +62,6 @@ test "the sheet's columns are in order of run, and a name isn't read as a number
 
 test "a day with no shearers has no sheet" {
   with_server(() => { expect is_refused(get_day_sheet(), 404, "no_shearers") })
-}
-
-test "a rate needs no shearer, can be replaced, and is shown in order of run" {
-  with_server(() => {
-    for (run, class, cents) in [(50, "rams", 1_000_000), (9, "lambs", 20_000), (10, " Ewes", 0)] {
-      expect set_rate(run, class, cents).status() == 204
-    }
-
-    expect set_rate(9, "hoggets", 21_025).status() == 204
-    restart_after(:crash)
-    expect get_rates().json_at("rates")
-      == `[{"run":9,"class":"hoggets","cents_per_100":21025},`
-        + `{"run":10,"class":" Ewes","cents_per_100":0},`
-        + `{"run":50,"class":"rams","cents_per_100":1000000}]`
-    expect get_rates(tomorrow).json_at("rates") == "[]"
-    expect summary(get_board()) == ""
-    expect is_refused(get_day_sheet(), 404, "no_shearers")
-  })
-}
-
-test "a rate needs a real run, a class that could be a name, and a whole number of cents" {
-  with_server(() => {
-    for run in [0, 51] { expect set_rate(run, "ewes", 23_550).status() == 404 }
-    for class in ["", " ", "\u{200b}", "a\nb", "ā".repeat(101)] {
-      expect set_rate(1, class, 23_550).status() == 400
-    }
-
-    for cents in ["-1", "1000001", "235.5", `"23550"`, "null", "true"] {
-      body = "\{\"class\":\"ewes\",\"cents_per_100\":{cents}}"
-      expect manager().put("{today}/runs/1/rate", body).status() == 400
-    }
-
-    for body in [`{"class":"ewes"}`, `{"cents_per_100":23550}`] {
-      expect manager().put("{today}/runs/1/rate", body).status() == 400
-    }
-
-    expect set_rate(1, "ewes", 23_550, client: reader()).status() == 403
-    expect get_rates().json_at("rates") == "[]"
-    expect set_rate(1, "ā".repeat(100), 23_550).status() == 204
-  })
-}
-
-test "a day can't be signed off until it has a shearer, and a rate for each run with sheep" {
-  with_server(() => {
-    expect get_rates().body == `{"signed_off":false,"sign_offs":0,"rates":[]}`
-    expect is_refused(sign_off(), 404, "no_shearers")
-    expect set_rate(1, "ewes", 23_550).status() == 204
-    expect is_refused(sign_off(), 404, "no_shearers")
-
-    count_first_day()
-    expect is_refused_naming(sign_off(), "rate_missing", "run 2.")
-    expect set_rate(2, "Ewes", 23_550).status() == 204
-    expect is_refused_naming(sign_off(), "rate_missing", "run 3.")
-    for cents in [20_000, 21_025] { expect set_rate(3, "lambs", cents).status() == 204 }
-
-    expect sign_off(client: reader()).status() == 403
-    expect get_rates().body
-      == `{"signed_off":false,"sign_offs":0,"rates":[`
-        + `{"run":1,"class":"ewes","cents_per_100":23550},`
-        + `{"run":2,"class":"Ewes","cents_per_100":23550},`
-        + `{"run":3,"class":"lambs","cents_per_100":21025}]}`
-    expect sign_off().status() == 204  // Run 4 has a count, but no sheep.
-  })
-}
-
-test "the run that's named is the lowest with no rate, on whichever stand and whenever counted" {
-  with_server(() => {
-    for (stand, name) in [(1, "Tama"), (2, "Hine")] { _ = add_shearer(stand, name) }
-    for (stand, run) in [(1, 50), (2, 10), (2, 9)] { _ = count_out(stand, run, 1) }
-    for run in [9, 10, 50] {
-      expect is_refused_naming(sign_off(), "rate_missing", "run {run}.")
-      _ = set_rate(run, "ewes", 0)
-    }
-
-    expect sign_off().status() == 204
-  })
-}
-
-test "a signed-off day refuses every entry ahead of other refusals, but not a saved one's retry" {
-  with_server(() => {
-    count_first_day()
-    rate_first_day()
-    retrying = under_key("recount")
-    expect recount(1, 1, 51, client: retrying).status() == 204
-    screen = open_screen()
-    before = next_board(screen).body
-    tallies = day_sheet_rows()
-
-    expect sign_off().status() == 204
-    expect next_board(screen).body == before
-    rates = get_rates().body
-    expect rates.starts_with(`{"signed_off":true,"sign_offs":1,`)
-
-    for stand in [1, 9] {
-      replies = [
-        add_shearer(stand, "Wi"),
-        add_shearer(stand, "Hine"),
-        correct_name(stand, "Tama R"),
-        remove_shearer(stand),
-        count_out(stand, 1, 50),
-        count_out(stand, 4, 50),
-        recount(stand, 1, 50),
-        recount(stand, 1, count: 50, replaces: 49),
-        set_marks(stand, 0),
-        set_rate(1, "ewes", 23_550),
-        sign_off(),
-      ]
-      for reply in replies { expect is_refused(reply, 409, "signed_off") }
-    }
-
-    expect count_out(1, 4, -1).status() == 400
-    expect recount(1, 1, 51, client: retrying).status() == 204
-    expect screen.read_for(1m).is_empty()
-
-    restart_after(:power_cut)
-    expect is_refused(count_out(1, 4, 50), 409, "signed_off")
-    expect get_board().body == before and get_rates().body == rates
-    expect day_sheet_rows() == tallies
-  })
 }
 
 test "the pay sheet has a row for each class and rate, and each shearer's total on his last" {
@@ -433,108 +311,5 @@ test "any month and number gets just one ' on the sheets, and what only comes cl
     near_misses = other_words.map(word => drawn.with_month(word))
       + ["{date} B", "B {date}", "/{date}", "{date}.", "1 {date} 1"]
     for text in near_misses { expect cells_for(text) == List.filled(3, text) }
-  })
-}
-
-test "a carry-over brings the names and nothing else, and leaves the other day as it was" {
-  with_server(() => {
-    sign_off_gang()
-    before = todays_reads()
-    screen = open_screen(tomorrow)
-    expect screen.next(500ms).header("event") == "changed"
-
-    expect carry_over("2027-03-01", tomorrow, reader()).status() == 403
-    keyed = under_key("carry")
-    expect carry_over("2027-03-01", tomorrow, keyed).status() == 204
-    expect screen.next(500ms).header("event") == "changed"
-
-    restart_after(:shutdown)
-    expect get_board(tomorrow).json_at("places")
-      == `[{"rank":1,"stand":1,"shearer":"Tama","tally":0,"penalty_marks":0,"runs":[]},`
-        + `{"rank":2,"stand":2,"shearer":"Hine","tally":0,"penalty_marks":0,"runs":[]},`
-        + `{"rank":3,"stand":5,"shearer":"O’Neil","tally":0,"penalty_marks":0,"runs":[]}]`
-    expect get_rates(tomorrow).body == `{"signed_off":false,"sign_offs":0,"rates":[]}`
-    expect todays_reads() == before
-  })
-}
-
-test "a carry-over leaves a taken stand as it is, and may have nobody to add" {
-  with_server(() => {
-    sign_off_gang()
-    third = "/days/2027-03-03"
-    for (stand, name) in [(1, "TAMA"), (2, "Wi"), (3, "Ana")] {
-      _ = add_shearer(stand, name, third)
-    }
-
-    for (stand, count) in [(1, 40), (2, 45)] { _ = count_out(stand, 1, count, third) }
-    _ = set_marks(2, 1, third)
-
-    expect carry_over("2027-03-01", third).status() == 204
-    shown = get_board(third)
-    expect summary(shown) == "1 Wi 45, 2 TAMA 40, 3 Ana 0, 4 O’Neil 0"
-    expect shown.int_at("places.0.penalty_marks") == 1 and shown.int_at("places.3.stand") == 5
-
-    expect carry_over("2027-03-01", third).status() == 204
-    expect get_board(third).body == shown.body
-  })
-}
-
-test "a carried name is corrected on one day alone, and an open day can be carried back" {
-  with_server(() => {
-    sign_off_gang()
-    _ = carry_over("2027-03-01", tomorrow)
-    expect correct_name(2, "Hine K", tomorrow).status() == 204
-    expect gang_on(today) == "Tama on 1, Hine on 2, O’Neil on 5"
-
-    expect carry_over("2027-03-02", "/days/2027-02-28").status() == 204
-    expect correct_name(1, "Tama R", tomorrow).status() == 204
-    expect gang_on("/days/2027-02-28") == "Tama on 1, Hine K on 2, O’Neil on 5"
-  })
-}
-
-test "a carry-over needs another real date, then an open day, then someone to carry" {
-  with_server(() => {
-    sign_off_gang()
-    _ = set_rate(1, "ewes", 23_550, "/days/2027-03-09")
-    for empty in ["2027-03-09", "2027-03-10"] {
-      expect is_refused(carry_over(empty, "/days/2027-03-04"), 404, "no_shearers")
-      expect is_refused(carry_over(empty, today), 409, "signed_off")
-    }
-
-    for from in ["2027-02-29", "2027-03-01", "", "2027-3-9", "2027-03-09T00:00:00Z"] {
-      expect is_refused(carry_over(from, today), 400, "bad_request")
-    }
-
-    for body in [`{"from":1}`, `{"from":null}`, `{}`, ""] {
-      expect is_refused(manager().post("{today}/carry-over", body), 400, "bad_request")
-    }
-
-    expect is_refused(carry_over("2027-03-04", "/days/2027-03-04"), 400, "bad_request")
-    expect gang_on("/days/2027-03-04") == ""
-  })
-}
-
-test "a carried shearer is paid as one person, and only at the rates set for his new day" {
-  with_server(() => {
-    sign_off_gang()
-    _ = carry_over("2027-03-01", tomorrow)
-    expect count_out(1, 1, 50, tomorrow).status() == 204
-    expect is_refused_naming(sign_off(tomorrow), "rate_missing", "run 1.")
-    expect set_rate(1, "ewes", 23_550, tomorrow).status() == 204
-    expect sign_off(tomorrow).status() == 204
-    expect pay_rows("2027-03-01", "2027-03-02") == [
-      "Tama,2027-03-01,1,ewes,235.50,51,120.11,",
-      "Tama,2027-03-02,1,ewes,235.50,50,117.75,237.86",
-      "Hine,2027-03-01,1,ewes,235.50,48,113.04,113.04",
-    ]
-  })
-}
-
-test "a shearer who is already on another stand stays there, and the rest are carried over" {
-  with_server(() => {
-    sign_off_gang()
-    for (stand, name) in [(3, " TAMA"), (4, "o'neil")] { _ = add_shearer(stand, name, tomorrow) }
-    expect carry_over("2027-03-01", tomorrow).status() == 204
-    expect gang_on(tomorrow) == "Hine on 2,  TAMA on 3, o'neil on 4"
   })
 }

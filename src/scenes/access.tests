@@ -57,6 +57,13 @@ test "every read needs a token" {
   })
 }
 
+test "the health check needs no token" {
+  with_server(() => {
+    health = anonymous().get("/healthz")
+    expect health.status() == 200 and health.body == "ok"
+  })
+}
+
 test "the server won't start if a screen's token is also a manager's" {
   tokens = ["MANAGER_TOKENS=mere:{manager_token}", "READER_TOKENS=wall:{manager_token}"]
   scenarios.run(main.main, autostart: false, settings: tokens, () => {

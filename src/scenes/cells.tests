@@ -63,6 +63,23 @@ test "a name or a class that looks like a date is guarded on both sheets, and no
   })
 }
 
+test "both sheets add at most one ' before a name, and none to other dates or times" {
+  typed = ["Jan 2", "'Jan 2", "'Tama", "Jan 2, 2027", "2 pm", "Wi,=1+1"]
+  guarded: List<Text> = ["'Jan 2", "''Jan 2", "'Tama", "Jan 2, 2027", "2 pm", "Wi,'=1+1"]
+  with_server(() => {
+    for i, name in typed {
+      _ = add_shearer(i + 1, name)
+      _ = count_out(i + 1, 1, 10)
+    }
+
+    _ = set_rate(1, "ewes", 23_550)
+    expect sign_off().status() == 204
+    expect csv.rows(get_day_sheet().body, ',')[1..].map(row => row[3]) == guarded
+    expect csv.rows(get_pay("2027-03-01", "2027-03-01").body, ',')[1..].map(row => row[0])
+      == guarded
+  })
+}
+
 // How a text is written as a name on each sheet, and as a class on the pay sheet.
 fn cells_for(text: Str) -> List<Text> {
   expect correct_name(1, text).status() == 204 and set_rate(1, text, 450).status() == 204

@@ -5,7 +5,7 @@ import ./helpers/requests {
   is_refused_naming, manager, pay_rows, reader, recount, remove_shearer, reopen, set_rate, sign_off,
   today, tomorrow,
 }
-import ./helpers/sample_days { sign_off_first_day }
+import ./helpers/sample_days { sign_off_first_day, sign_off_tama }
 import ./helpers/server { restart_after, with_server }
 
 with scenarios
@@ -82,6 +82,18 @@ test "the pay sheet needs two real dates, in order, that cover at most 31" {
   })
 }
 
+test "the pay sheet covers 31 dates across a new year, but not 32" {
+  with_server(() => {
+    sign_off_tama(51, "/days/2027-12-31")
+    sign_off_tama(49, "/days/2028-01-30")
+    expect is_refused(get_pay("2027-12-31", "2028-01-31"), 400, "bad_request")
+    expect pay_rows("2027-12-31", "2028-01-30") == [
+      "Tama,2027-12-31,1,ewes,235.50,51,120.11,",
+      "Tama,2028-01-30,1,ewes,235.50,49,115.40,235.51",
+    ]
+  })
+}
+
 test "the pay sheet names the earliest open day, even if it has no sheep" {
   with_server(() => {
     sign_off_first_day()
@@ -109,14 +121,19 @@ test "a reopened day has no pay sheet, and its corrections are paid under the ne
   })
 }
 
+test "a sign-off with no correction has the next number, and a run with no counts has no row" {
+  with_server(() => {
+    expect set_rate(2, "rams", 47_100).status() == 204
+    sign_off_tama(50)
+    expect reopen().status() == 204 and sign_off().status() == 204
+    expect pay_rows("2027-03-01", "2027-03-01")
+      == ["Tama,2027-03-01,2,ewes,235.50,50,117.75,117.75"]
+  })
+}
+
 // Tama is paid for 50 on the 1st and 40 on the 2nd, and is then taken off the reopened 1st.
 fn empty_a_paid_day() {
-  for (day, count) in [(today, 50), (tomorrow, 40)] {
-    _ = add_shearer(1, "Tama", day)
-    _ = count_out(1, 1, count, day)
-    _ = set_rate(1, "ewes", 23_550, day)
-    expect sign_off(day).status() == 204
-  }
+  for (day, count) in [(today, 50), (tomorrow, 40)] { sign_off_tama(count, day) }
 
   expect pay_rows("2027-03-01", "2027-03-02")[1].ends_with(",211.95")
   expect reopen().status() == 204 and recount(1, 1, 0).status() == 204

@@ -1,14 +1,20 @@
 // Entries that are sent again under an idempotency key, and the clock that mustn't expire one.
 import random
-import server/scenarios { TestClient }
+import server/scenarios { TestClient, as_user }
+import ../main
 import ./helpers/drawn_entries { Entry, drawn_step }
 import ./helpers/plain_model { Model }
 import ./helpers/requests {
   add_shearer, carry_over, correct_name, count_out, gang_on, get_board, get_rates, is_refused,
-  reader, recount, remove_shearer, reopen, sign_off, summary, tomorrow, under_key,
+  pay_rows, reader, recount, remove_shearer, reopen, set_rate, sign_off, summary, tomorrow,
+  under_key,
 }
-import ./helpers/sample_days { count_fifty_dollars, count_first_day, rate_first_day, sign_off_gang }
-import ./helpers/server { Stop, Year, restart_after, set_clock, set_year, with_server }
+import ./helpers/sample_days {
+  count_fifty_dollars, count_first_day, rate_first_day, sign_off_gang, sign_off_tama,
+}
+import ./helpers/server {
+  Stop, Year, manager_token, reader_token, restart_after, set_clock, set_year, with_server,
+}
 import ./model_comparison { expect_days_match }
 
 with scenarios
@@ -59,6 +65,36 @@ test "a shearer who was taken off comes back with a new carry-over, but not with
     expect gang_on(tomorrow) == "Tama on 1, Hine on 2"
     expect carry_over("2027-03-01", tomorrow).status() == 204
     expect gang_on(tomorrow) == "Tama on 1, Hine on 2, O’Neil on 5"
+  })
+}
+
+test "an entry that was refused uses up no key, so its retry is judged afresh" {
+  with_server(() => {
+    sign_off_tama(50)
+    expect is_refused(set_rate(1, "ewes", 24_000, client: under_key("r")), 409, "signed_off")
+
+    expect reopen().status() == 204
+    expect set_rate(1, "ewes", 24_000, client: under_key("r")).status() == 204
+    expect sign_off().status() == 204
+    expect set_rate(1, "ewes", 24_000, client: under_key("r")).status() == 204
+    expect pay_rows("2027-03-01", "2027-03-01")
+      == ["Tama,2027-03-01,2,ewes,240.00,50,120.00,120.00"]
+  })
+}
+
+test "each manager has keys of his own, and can't use one for a different entry" {
+  rewis_token = "the-other-managers-long-token"
+  tokens = [
+    "MANAGER_TOKENS=mere:{manager_token},rewi:{rewis_token}",
+    "READER_TOKENS=wall:{reader_token}",
+  ]
+  scenarios.run(main.main, settings: tokens, () => {
+    rewi = as_user("rewi").with_header("authorization", "Bearer {rewis_token}")
+    _ = add_shearer(1, "Tama")
+    expect count_out(1, 1, 50, client: under_key("k")).status() == 204
+    expect count_out(1, 2, 45, client: under_key("k", rewi)).status() == 204
+    expect is_refused(count_out(1, 2, 45, client: under_key("k")), 409, "key_reused")
+    expect summary(get_board()) == "1 Tama 95"
   })
 }
 

@@ -1,8 +1,8 @@
 // Putting a shearer on a stand, correcting his name and taking him off.
 import server/scenarios { kill, start }
 import ./helpers/requests {
-  add_shearer, correct_name, count_out, get_board, is_refused, recount, remove_shearer, set_marks,
-  summary, tomorrow,
+  add_shearer, correct_name, count_out, get_board, is_refused, manager, recount, remove_shearer,
+  set_marks, summary, today, tomorrow,
 }
 import ./helpers/server { with_server }
 
@@ -25,6 +25,14 @@ test "a shearer needs a real date, stand and name" {
     for name in ["", " ", "a\nb", "ā".repeat(101)] { expect add_shearer(1, name).status() == 400 }
     expect add_shearer(1, "Tama", "/days/2027-02-30").status() == 404
     expect add_shearer(100, "ā".repeat(100)).status() == 204
+  })
+}
+
+test "a shearer isn't added if the request has a field that the route doesn't take" {
+  with_server(() => {
+    reply = manager().post("{today}/stands", `{"stand": 1, "shearer": "Tama", "penalty_marks": 2}`)
+    expect is_refused(reply, 400, "unknown_name") and reply.text_at("field") == "penalty_marks"
+    expect summary(get_board()) == ""
   })
 }
 

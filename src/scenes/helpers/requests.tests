@@ -17,7 +17,9 @@ pub fn reader() -> TestClient {
   as_user("wall").with_header("authorization", "Bearer {reader_token}")
 }
 
-pub fn under_key(key: Str) -> TestClient { manager().with_header("idempotency-key", key) }
+pub fn under_key(key: Str, client: TestClient = manager()) -> TestClient {
+  client.with_header("idempotency-key", key)
+}
 
 pub fn add_shearer(
   stand: Int,

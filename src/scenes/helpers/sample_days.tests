@@ -1,11 +1,19 @@
 // The days that several subjects' scenes start from.
-import ./requests { add_shearer, count_out, recount, set_marks, set_rate, sign_off }
+import ./requests { add_shearer, count_out, recount, set_marks, set_rate, sign_off, today }
 
 // Tama has 50 sheep in run 1, at a dollar each.
 pub fn count_fifty_dollars() {
   _ = add_shearer(1, "Tama")
   _ = count_out(1, 1, 50)
   _ = set_rate(1, "ewes", 10_000)
+}
+
+// Tama has that many ewes in run 1, at 23550.
+pub fn sign_off_tama(count: Int, day: Str = today) {
+  _ = add_shearer(1, "Tama", day)
+  _ = count_out(1, 1, count, day)
+  _ = set_rate(1, "ewes", 23_550, day)
+  expect sign_off(day).status() == 204
 }
 
 // Tama is on stand 1 with 50 in run 1, and Hine is on stand 2 with 51.

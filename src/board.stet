@@ -1,7 +1,8 @@
 // The board: a day's shearers in ranking order, as callers are shown them.
 import json { Json }
 import time
-import ./tally { Count, Day, Marks, Name, Run, Shearer, Stand }
+import ./names { Name }
+import ./tally { Count, Day, Marks, Run, Shearer, Stand }
 
 pub data RunCount is Json { run: Run, count: Count }
 

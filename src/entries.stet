@@ -4,8 +4,9 @@ import json { Json }
 import time
 import server/http { Request, Response, Staff }
 import server/verbs { Verbs }
+import ./names { NewName }
 import ./state { State, database }
-import ./tally { CentsPer100, Count, Day, Marks, NewName, RateMissing, Refusal, Run, Stand }
+import ./tally { CentsPer100, Count, Day, Marks, RateMissing, Refusal, Run, Stand }
 
 pub fn add_routes(edit router: http.Router<Text>) {
   router.write("POST /days/:date/stands", add_shearer)

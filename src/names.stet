@@ -1,5 +1,32 @@
-// What a person sees of a name, on the board or on the contractor's sheet.
+// The rules for a shearer's name or a class of sheep: what's allowed, and which are the same.
 import unicode
+
+// What can be saved. It's wider than `NewName`, so that what older releases saved can still be
+// read. No request is read into it, so it needs no message.
+pub type Name = Text where is_name(it)
+
+fn is_name(text: Str) -> Bool {
+  text.char_count() <= 100
+    and not unicode.trim(text).is_empty()
+    and not text.chars.any(char => char.is_unsafe_to_print())
+}
+
+// What a manager may enter. He's told the first fault in this list, so it doesn't refine `Name`,
+// whose test would then come before the one for a hidden character.
+pub type NewName = Text
+  where not needs_only_retyping(it), "has a hidden character, and should be typed afresh",
+    is_name(it), "must be 1 to 100 printable characters",
+    not is_blank(it), "can't be blank"
+
+// Whether it has unprintable characters, and would be accepted without them.
+fn needs_only_retyping(text: Str) -> Bool {
+  var printable = ""
+  for char in text.chars {
+    if not char.is_unsafe_to_print() { printable.push_char(char) }
+  }
+
+  printable != text and is_name(printable) and not is_blank(printable)
+}
 
 pub fn is_blank(name: Str) -> Bool {
   name.chars.all(char => is_gap(char) or unicode.is_default_ignorable(char))

@@ -67,3 +67,8 @@ test "just those five characters count as an apostrophe" {
 expect Apostrophe.all.all(each => key("\u{149}") == key("{each.text}N"))
 
 expect key("Tama") != key("\u{422}ama")  // a Cyrillic T
+
+test "a manager may enter just the names that can be saved and aren't blank" (text: Text) {
+  typed = text + each("", "\u{200b}", "\u{200e}", "\t", "a".repeat(99))
+  expect (NewName.of(typed) is not none) == (Name.of(typed) is not none and not is_blank(typed))
+}

@@ -1,4 +1,5 @@
-import ./tally { Count, Name }
+import ./names { Name }
+import ./tally { Count }
 
 expect cents_for(99, 23_550) == 23_315  // 23,314.5
 expect cents_for(61, 21_025) == 12_825  // 12,825.25

@@ -3,8 +3,9 @@ import json { Json }
 import time
 import server/http { Request, SignedIn }
 import server/verbs { Verbs }
+import ./names { Name }
 import ./state { database }
-import ./tally { CentsPer100, Day, Name, Run }
+import ./tally { CentsPer100, Day, Run }
 
 pub fn add_routes(edit router: http.Router<Text>) {
   router.read("GET /days/:date/rates", show_rates)

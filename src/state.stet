@@ -3,8 +3,8 @@ import time
 import server/saved_state { Tx }
 import server/store
 import ./access
-import ./names
-import ./tally { Count, Day, Name, Run, Stand }
+import ./names { Name }
+import ./tally { Count, Day, Run, Stand }
 
 // `revision` counts the day's entries, which is how a screen's stream knows that it's behind.
 data SavedDay { day: Day, revision: Int }

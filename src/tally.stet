@@ -1,9 +1,10 @@
-// A day's shearing: who is on each stand, and what was counted out of his pen after each run.
+// A day's shearing: who is on each stand, his counts and penalty marks, what each run pays, and
+// whether the day is signed off. Each kind of entry, from adding a shearer or carrying a gang over
+// to signing off and reopening, is a method of `Day`.
 import error
 import maps
-import unicode
 import server/store
-import ./names
+import ./names { Name, NewName }
 
 // These sizes are far beyond any real shed's, and bound what one day can store.
 pub type Stand = Int where 1 <= it <= 100
@@ -11,31 +12,6 @@ pub type Run = Int where 1 <= it <= 50
 pub type Count = Int where 0 <= it <= 100_000
 pub type Marks = Int where 0 <= it <= 100_000
 pub type CentsPer100 = Int where 0 <= it <= 1_000_000
-
-pub type Name = Text where is_name(it), "must be 1 to 100 printable characters"
-
-fn is_name(text: Str) -> Bool {
-  text.char_count() <= 100
-    and not unicode.trim(text).is_empty()
-    and not text.chars.any(char => char.is_unsafe_to_print())
-}
-
-// What a manager may enter. `Name` is wider, so that what older releases saved can still be read.
-// This doesn't refine `Name`, whose message would then come first.
-pub type NewName = Text
-  where not needs_only_retyping(it), "has a hidden character, and should be typed afresh",
-    is_name(it), "must be 1 to 100 printable characters",
-    not names.is_blank(it), "can't be blank"
-
-// Whether it has unprintable characters, and would be accepted without them.
-fn needs_only_retyping(text: Str) -> Bool {
-  var printable = ""
-  for char in text.chars {
-    if not char.is_unsafe_to_print() { printable.push_char(char) }
-  }
-
-  printable != text and is_name(printable) and not names.is_blank(printable)
-}
 
 // Only the latest count of each run is kept, and no total, so a tally can't drift from its counts.
 pub data Shearer { name: Name, counts: Map<Run, Count> = Map(), penalty_marks: Marks = 0 }

@@ -6,9 +6,3 @@ pub fn unchecked_day(names: [(Stand, Name)]) -> Day {
 pub fn with_sign_offs(day: Day, is_signed_off: Bool, sign_offs: Int) -> Day {
   Day { ..day, is_signed_off, sign_offs }
 }
-
-test "a manager may enter just the names that can be saved and aren't blank" (text: Text) {
-  typed = text + each("", "\u{200b}", "\u{200e}", "\t", "a".repeat(99))
-  expect (NewName.of(typed) is not none)
-    == (Name.of(typed) is not none and not names.is_blank(typed))
-}

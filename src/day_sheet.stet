@@ -1,12 +1,12 @@
 // The day's sheet: one day's tallies as CSV.
 import csv
-import error
 import time
 import server/http { Request, Response, SignedIn }
 import server/sheets
 import server/verbs { Verbs }
 import ./board { Board, Place }
 import ./cells
+import ./refusals { Refusal }
 import ./state { database }
 import ./tally { Run }
 
@@ -23,9 +23,7 @@ fn download(_: SignedIn<Text>, request: Request, date: time.Date) -> Response {
     shown = Board(date, state.day(date))
 
     // An empty sheet would make a mistyped date look like a day with nothing to pay.
-    if shown.places.is_empty() {
-      fail error.new(404, "That day has no shearers.", code: "no_shearers")
-    }
+    if shown.places.is_empty() { fail Refusal.no_shearers.error() }
 
     sheets.download("tallies-{date}.csv", sheet_of(shown))
   })

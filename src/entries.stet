@@ -1,12 +1,12 @@
 // The routes by which the shed manager enters a day's shearing.
-import error
 import json { Json }
 import time
 import server/http { Request, Response, Staff }
 import server/verbs { Verbs }
 import ./names { NewName }
+import ./refusals { Refusal }
 import ./state { State, database }
-import ./tally { CentsPer100, Count, Day, Marks, RateMissing, Refusal, Run, Stand }
+import ./tally { CentsPer100, Count, Day, Marks, Run, Stand }
 
 pub fn add_routes(edit router: http.Router<Text>) {
   router.write("POST /days/:date/stands", add_shearer)
@@ -40,9 +40,7 @@ fn carry_over(
   date: time.Date,
   carry: CarryOver,
 ) -> Response {
-  if carry.from == date {
-    fail error.bad_request("A day can't be carried over to itself.")
-  }
+  if carry.from == date { fail Refusal.carried_to_itself.error() }
 
   // Both days are read in the change that saves, so the names are those of that moment.
   database.write(request, manager, (state, _) => {
@@ -152,7 +150,7 @@ fn change_day(
   manager: Staff<Text>,
   request: Request,
   date: time.Date,
-  enter: pure fn(edit Day) fails Refusal | RateMissing,
+  enter: pure fn(edit Day) fails Refusal,
 ) -> Response {
   change_any_day(manager, request, date, day => {
     if day.is_signed_off { fail Refusal.signed_off }
@@ -165,7 +163,7 @@ fn change_any_day(
   manager: Staff<Text>,
   request: Request,
   date: time.Date,
-  enter: pure fn(edit Day) fails Refusal | RateMissing,
+  enter: pure fn(edit Day) fails Refusal,
 ) -> Response {
   database.write(request, manager, (state, _) => {
     // An entry is made on its own date's day, and is confirmed only after that's been put back.
@@ -180,17 +178,10 @@ fn change_any_day(
 fn make_entry(
   edit state: State,
   date: time.Date,
-  enter: pure fn(edit Day) fails Refusal | RateMissing,
+  enter: pure fn(edit Day) fails Refusal,
 ) -> Response {
   var day = state.day(date)
-  enter(edit day) catch e {
-    fail match e {
-      Refusal(refusal) => error.new(refusal.status, refusal.message, code: "{refusal}")
-      RateMissing(missing) =>
-        error.new(409, "There are sheep but no rate in run {missing.run}.", code: "rate_missing")
-    }
-  }
-
+  enter(edit day) catch refusal { fail refusal.error() }
   state.save_day(date, day)
   http.empty(204)
 }

@@ -1,12 +1,12 @@
 // The pay sheet: what each shearer is owed for a range of signed-off days, as CSV.
 import csv
-import error
 import time
 import server/http { Request, Response, SignedIn }
 import server/sheets
 import server/verbs { Verbs }
 import ./cells
 import ./pay { DatedDay, Line, Payslip, Shift }
+import ./refusals { Refusal }
 import ./state { State, database }
 
 const max_dates = 31
@@ -20,7 +20,7 @@ data Range is http.Query { from: time.Date, to: time.Date }
 
 fn download(_: SignedIn<Text>, request: Request, range: Range) -> Response {
   if not 0 <= time.days_between(range.from, range.to) < max_dates {
-    fail error.bad_request("The range has to be 1 to {max_dates} dates, with the earlier first.")
+    fail Refusal.bad_range(max_dates).error()
   }
 
   // All the days are read at one moment, so none can be reopened between its check and its rows.
@@ -64,12 +64,9 @@ fn days_to_pay(state: State, range: Range) -> List<DatedDay> {
   days = range.from.through(range.to)
     .map(date => DatedDay { date, day: state.day(date) })
     .filter(dated => dated.day.counts_for_pay())
-  if days.is_empty() {
-    fail error.new(404, "Those days have no shearers.", code: "no_shearers")
-  }
-
+  if days.is_empty() { fail Refusal.no_shearers_in_range.error() }
   if days.first_where(dated => not dated.day.is_signed_off) is some(open) {
-    fail error.new(409, "{spelled(open.date)} isn't signed off.", code: "not_signed_off")
+    fail Refusal.open_day_in_range(open.date).error()
   }
 
   days
@@ -79,14 +76,6 @@ spec fn is_worked(state: State, range: Range, date: time.Date) -> Bool {
   range.from <= date <= range.to
     and (not state.day(date).shearers.is_empty() or state.day(date).sign_offs > 0)
 }
-
-// A refusal's message can hold numbers, but not a date.
-fn spelled(date: time.Date) -> error.Sentence {
-  year: error.Sentence = "{two_digits(date.year / 100)}{two_digits(date.year % 100)}"
-  "{year}-{two_digits(date.month)}-{two_digits(date.day)}"
-}
-
-fn two_digits(number: Int) -> error.Sentence { "{number / 10}{number % 10}" }
 
 fn sheet_of(slips: [Payslip]) -> csv.Writer {
   var sheet = csv.Writer.for_people(',')

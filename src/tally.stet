@@ -1,10 +1,10 @@
 // A day's shearing: who is on each stand, his counts and penalty marks, what each run pays, and
 // whether the day is signed off. Each kind of entry, from adding a shearer or carrying a gang over
 // to signing off and reopening, is a method of `Day`.
-import error
 import maps
 import server/store
 import ./names { Name, NewName }
+import ./refusals { Refusal }
 
 // These sizes are far beyond any real shed's, and bound what one day can store.
 pub type Stand = Int where 1 <= it <= 100
@@ -38,22 +38,6 @@ pub type Day {
 pub Day is store.Row
 
 pub fn Day.new() -> Day { Day {} }
-
-pub table Refusal | status: u16 | message: error.Sentence {
-  stand_taken     | 409         | "That stand already has a shearer."
-  name_taken      | 409         | "That shearer is already on another stand."
-  empty_stand     | 404         | "That stand has no shearer."
-  already_counted | 409         | "That run has already been counted out. Enter a recount to change it."
-  not_counted     | 409         | "That run hasn't been counted out."
-  count_changed   | 409         | "That run's latest count isn't the one that this recount replaces."
-  has_sheep       | 409         | "That shearer has sheep to his name."
-  no_shearers     | 404         | "That day has no shearers."
-  signed_off      | 409         | "That day is signed off. Reopen it to make a correction."
-  not_signed_off  | 409         | "That day isn't signed off."
-}
-
-// The lowest run that has sheep but no rate.
-pub data RateMissing { run: Run }
 
 // Whether a shearer of this name is on any stand but the given one.
 fn Day.is_elsewhere(self, name: Name, stand: Stand) -> Bool {
@@ -303,7 +287,7 @@ pub fn Day.sign_off(edit self) {
   } else if (old self).has_twin_names() {
     fails Refusal.name_taken
   } else if (old self).lowest_unrated_run() is some(run) {
-    fails RateMissing { run }
+    fails Refusal.rate_missing(run)
   } else {
     succeeds
   }
@@ -316,7 +300,7 @@ pub fn Day.sign_off(edit self) {
 
   if not @counts_for_pay() { fail Refusal.no_shearers }
   if @has_twin_names() { fail Refusal.name_taken }
-  if @lowest_unrated_run() is some(run) { fail RateMissing { run } }
+  if @lowest_unrated_run() is some(run) { fail Refusal.rate_missing(run) }
   @is_signed_off = true
   @sign_offs += 1
 }

@@ -29,7 +29,7 @@ fn add_shearer(
   date: time.Date,
   new: NewShearer,
 ) -> Response {
-  change_day(manager, request, date, day => day.add_shearer(new.stand, new.shearer))
+  change_open_day(manager, request, date, (day, _) => day.add_shearer(new.stand, new.shearer))
 }
 
 data CarryOver is Json { from: time.Date }
@@ -40,20 +40,17 @@ fn carry_over(
   date: time.Date,
   carry: CarryOver,
 ) -> Response {
+  // Only `date` is saved, and it's saved with the gang of the day that was asked for.
+  claim before State.save_day(saved, on, day) {
+    on == date and day.is_carried_over(saved.day(date), saved.day(carry.from))
+  }
+
+  claim before Day.carry_over(day, _) { not day.is_signed_off }
+
   if carry.from == date { fail Refusal.carried_to_itself.error() }
 
   // Both days are read in the change that saves, so the names are those of that moment.
-  database.write(request, manager, (state, _) => {
-    // Only `date` is saved, and it's saved with the gang of the day that was asked for.
-    claim before State.save_day(saved, on, day) {
-      on == date and day.is_carried_over(saved.day(date), saved.day(carry.from))
-    }
-
-    claim if succeeds { State.save_day called }
-
-    source = state.day(carry.from)
-    make_entry(edit state, date, day => day.carry_over(source))
-  })
+  change_open_day(manager, request, date, (day, state) => day.carry_over(state.day(carry.from)))
 }
 
 data Named is Json { shearer: NewName }
@@ -65,7 +62,7 @@ fn correct_name(
   stand: Stand,
   named: Named,
 ) -> Response {
-  change_day(manager, request, date, day => day.correct_name(stand, named.shearer))
+  change_open_day(manager, request, date, (day, _) => day.correct_name(stand, named.shearer))
 }
 
 fn remove_shearer(
@@ -74,7 +71,7 @@ fn remove_shearer(
   date: time.Date,
   stand: Stand,
 ) -> Response {
-  change_day(manager, request, date, day => day.remove_shearer(stand))
+  change_open_day(manager, request, date, (day, _) => day.remove_shearer(stand))
 }
 
 data Counted is Json { count: Count }
@@ -87,7 +84,7 @@ fn count_out(
   run: Run,
   counted: Counted,
 ) -> Response {
-  change_day(manager, request, date, day => day.count_out(stand, run, counted.count))
+  change_open_day(manager, request, date, (day, _) => day.count_out(stand, run, counted.count))
 }
 
 data Recounted is Json { count: Count, replaces: Count? = none }
@@ -105,11 +102,11 @@ fn recount(
     if recounted.replaces is some(named) { day.replaces_no_count_but(named, state.day(on)) }
   }
 
-  change_day(
+  change_open_day(
     manager,
     request,
     date,
-    day => day.recount(stand, run, recounted.count, recounted.replaces),
+    (day, _) => day.recount(stand, run, recounted.count, recounted.replaces),
   )
 }
 
@@ -122,7 +119,12 @@ fn set_penalty_marks(
   stand: Stand,
   marked: Marked,
 ) -> Response {
-  change_day(manager, request, date, day => day.set_penalty_marks(stand, marked.penalty_marks))
+  change_open_day(
+    manager,
+    request,
+    date,
+    (day, _) => day.set_penalty_marks(stand, marked.penalty_marks),
+  )
 }
 
 data NewRate is Json { class: NewName, cents_per_100: CentsPer100 }
@@ -134,54 +136,57 @@ fn set_rate(
   run: Run,
   rate: NewRate,
 ) -> Response {
-  change_day(manager, request, date, day => day.set_rate(run, rate.class, rate.cents_per_100))
+  change_open_day(
+    manager,
+    request,
+    date,
+    (day, _) => day.set_rate(run, rate.class, rate.cents_per_100),
+  )
 }
 
 fn sign_off(manager: Staff<Text>, request: Request, date: time.Date) -> Response {
-  change_day(manager, request, date, day => day.sign_off())
+  claim before Day.sign_off(day) { not day.is_signed_off }
+
+  change_open_day(manager, request, date, (day, _) => day.sign_off())
 }
 
 fn reopen(manager: Staff<Text>, request: Request, date: time.Date) -> Response {
-  change_any_day(manager, request, date, day => day.reopen())
+  change_day_even_if_signed_off(manager, request, date, (day, _) => day.reopen())
 }
 
-// Makes an entry that needs the day to be open, as all do but reopening it.
-fn change_day(
+// Every entry but reopening goes through this, and so should a new one. `enter` changes that date's
+// day or fails with a `Refusal`, and may read other days from the state.
+fn change_open_day(
   manager: Staff<Text>,
   request: Request,
   date: time.Date,
-  enter: pure fn(edit Day) fails Refusal,
+  enter: pure fn(edit Day, State) fails Refusal,
 ) -> Response {
-  change_any_day(manager, request, date, day => {
-    if day.is_signed_off { fail Refusal.signed_off }
-    enter(edit day)
+  change_day_even_if_signed_off(manager, request, date, (day, state) => {
+    // A signed-off day is refused as that, whatever else is wrong with the entry.
+    claim if (old day).is_signed_off { fails Refusal.signed_off and identical(day, old day) }
+
+    day.check_open()
+    enter(edit day, state)
   })
 }
 
 // Checks and saves an entry in one change, so two that arrive together can't both pass a check.
-fn change_any_day(
+fn change_day_even_if_signed_off(
   manager: Staff<Text>,
   request: Request,
   date: time.Date,
-  enter: pure fn(edit Day) fails Refusal,
+  enter: pure fn(edit Day, State) fails Refusal,
 ) -> Response {
   database.write(request, manager, (state, _) => {
     // An entry is made on its own date's day, and is confirmed only after that's been put back.
-    claim before State.day(_, on) { on == date }
+    claim before State.day(_, on) { on == date } except [enter]
     claim before State.save_day(_, on, _) { on == date }
     claim if succeeds { State.save_day called }
 
-    make_entry(edit state, date, enter)
+    var day = state.day(date)
+    enter(edit day, state) catch refusal { fail refusal.error() }
+    state.save_day(date, day)
+    http.empty(204)
   })
-}
-
-fn make_entry(
-  edit state: State,
-  date: time.Date,
-  enter: pure fn(edit Day) fails Refusal,
-) -> Response {
-  var day = state.day(date)
-  enter(edit day) catch refusal { fail refusal.error() }
-  state.save_day(date, day)
-  http.empty(204)
 }

@@ -39,6 +39,14 @@ pub Day is store.Row
 
 pub fn Day.new() -> Day { Day {} }
 
+// Every entry but reopening needs an open day. `change_open_day` in entries.stet asks this first,
+// so the methods below don't.
+pub fn Day.check_open(self) {
+  claim if @is_signed_off { fails Refusal.signed_off } else { succeeds }
+
+  if @is_signed_off { fail Refusal.signed_off }
+}
+
 // Whether a shearer of this name is on any stand but the given one.
 fn Day.is_elsewhere(self, name: Name, stand: Stand) -> Bool {
   claim result == not @is_free_for(name, stand)
@@ -80,14 +88,7 @@ pub fn Day.add_shearer(edit self, stand: Stand, name: NewName) {
 // Puts each of another day's shearers on the same stand, if it's empty and he could be added to it
 // by hand. The lowest stand goes first, which decides between twin names.
 pub fn Day.carry_over(edit self, source: Day) {
-  claim if old @is_signed_off {
-    fails Refusal.signed_off
-  } else if source.shearers.is_empty() {
-    fails Refusal.no_shearers
-  } else {
-    succeeds
-  }
-
+  claim if source.shearers.is_empty() { fails Refusal.no_shearers } else { succeeds }
   claim if succeeds { @is_carried_over(old self, source) }
   claim if fails { identical(self, old self) }
 
@@ -95,7 +96,6 @@ pub fn Day.carry_over(edit self, source: Day) {
   claim every stand: Stand { @tally_of(stand) == (old self).tally_of(stand) }
   claim identical(@rates, old @rates)
 
-  if @is_signed_off { fail Refusal.signed_off }
   if source.shearers.is_empty() { fail Refusal.no_shearers }
 
   // A key is slow to make, so each name's is made once and not for every pair.
@@ -280,8 +280,6 @@ pub fn Day.counts_for_pay(self) -> Bool { not @shearers.is_empty() or @sign_offs
 
 // Closes the day, once it's clear who is to be paid, and at what rate, for every sheep.
 pub fn Day.sign_off(edit self) {
-  require not @is_signed_off
-
   claim if (old @shearers).is_empty() and old @sign_offs <= 0 {
     fails Refusal.no_shearers
   } else if (old self).has_twin_names() {

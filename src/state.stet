@@ -9,7 +9,9 @@ import ./tally { Count, Day, Run, Stand }
 // `revision` counts the day's entries, which is how a screen's stream knows that it's behind.
 data SavedDay { day: Day, revision: Int }
 
-pub type State { days: store.Table<time.Date, SavedDay> = store.Table() }
+type Days = store.Table<time.Date, SavedDay>
+
+pub type State { days: Days = store.Table() }
 pub State is store.Tables
 
 pub const database = saved_state.Database<State>.new()
@@ -37,152 +39,70 @@ pub fn State.save_day(edit self, date: time.Date, take day: Day) {
   @days.put(date, SavedDay { day, revision: @revision(date) + 1 })
 }
 
+// Each group of rules is followed by a function for each rule, in the same order. All are checked
+// at every save, and `proved require kept` also has it proved that no route can break one.
 pub State is saved_state.Stored {
   fn rules(before: State, after: State, edit tx: Tx) {
     State { days } = after  // A new table won't compile until it's listed here.
 
-    by_manager = days.all_changes(before.days, (_, _, _) => tx.role >= access.manager_role)
-    tx.guard_rule("only a manager changes a day", by_manager)
+    keep_change_rules(before.days, days, edit tx)
+    keep_count_rules(before.days, days, edit tx)
+    keep_sign_off_rules(before.days, days, edit tx)
+    keep_name_rules(before.days, days, edit tx)
 
-    is_announced = days.all_changes(before.days, (_, earlier, later) => {
-      later is some(saved) and saved.revision > (earlier?.revision else 0)
-    })
-
-    kept_announced = tx.keeps_rule("a change to a day raises its revision", is_announced)
-    proved require kept_announced
-
-    is_one_date = days.all_changes(before.days, (date, _, _) => {
-      days.all_changes(before.days, (other, _, _) => other == date)
-    })
-
-    kept_one_date = tx.keeps_rule("a change is to one date only", is_one_date)
-    proved require kept_one_date
-
-    are_counts_kept = days.all_changes(before.days, (_, earlier, later) => {
-      was = earlier else return true
-      later is some(now) and loses_no_count(was.day, now.day)
-    })
-
-    kept_counts = tx.keeps_rule("no count is lost", are_counts_kept)
-    proved require kept_counts
-
-    is_one_recount = days.all_changes(before.days, (_, earlier, later) => {
-      was = earlier else return true
-      now = later else return true
-      replaces_at_most_one_count(was.day, now.day)
-    })
-
-    kept_one_recount = tx.keeps_rule("a change replaces at most one count", is_one_recount)
-    proved require kept_one_recount
-
-    are_sign_offs_kept = days.all_changes(before.days, (_, earlier, later) => {
-      was = earlier else return true
-      not was.day.is_signed_off or (later is some(now) and is_as_signed_off(was.day, now.day))
-    })
-
-    kept_sign_offs = tx.keeps_rule("a signed-off day can only be reopened", are_sign_offs_kept)
-    proved require kept_sign_offs
-
-    are_numbered = days.all_changes(before.days, (_, earlier, later) => {
-      now = later else return true
-      numbers_sign_offs(earlier?.day else Day(), now.day)
-    })
-
-    kept_numbered = tx.keeps_rule("each sign-off has the next number", are_numbered)
-    proved require kept_numbered
-
-    are_sheep_rated = days.all_changes(before.days, (_, _, later) => {
-      now = later else return true
-      not now.day.is_signed_off or rates_every_sheep(now.day)
-    })
-
-    kept_rated = tx.keeps_rule("a signed-off day has a rate for every sheep", are_sheep_rated)
-    proved require kept_rated
-
-    are_names_shown = days.all_changes(before.days, (_, earlier, later) => {
-      now = later else return true
-      gives_no_blank_name(earlier?.day else Day(), now.day)
-    })
-
-    kept_names_shown = tx.keeps_rule("no blank name is given", are_names_shown)
-    proved require kept_names_shown
-
-    are_names_free = days.all_changes(before.days, (_, earlier, later) => {
-      now = later else return true
-      gives_only_free_names(earlier?.day else Day(), now.day)
-    })
-
-    kept_names = tx.keeps_rule("a name is on one stand only", are_names_free)
-    proved require kept_names
-
-    // That rule looks only at the names that a change gives. This covers every pair that's saved.
+    // The name rules look only at the names that a change gives. This covers every pair that's
+    // saved. Like `keeps_rule`, it has to let off the tests that break a rule on purpose, which
+    // skip their proofs. package.stet forbids a route to do that.
     if not tx.skips_proof {
       proved require if before.has_distinct_names() { after.has_distinct_names() }
     }
   }
 }
 
-spec fn State.has_distinct_names(self) -> Bool {
-  every date: time.Date {
-    if @days.row(date) is some(saved) {
-      every stand, shearer in saved.day.shearers {
-        every other_stand, other in saved.day.shearers {
-          other_stand == stand or are_different(other.name, shearer.name)
-        }
-      }
-    }
-  }
-}
-
-// `names.key` builds a text, so the prover doesn't take it for granted that it returns.
-spec fn are_different(a: Name, b: Name) -> Bool {
-  if names.key(a) returns key {
-    if names.key(b) returns other_key { key != other_key }
-  }
-}
-
-pub proof fn new_state_has_distinct_names() { claim State {}.has_distinct_names() }
-
-fn is_as_signed_off(was: Day, now: Day) -> Bool {
-  now.shearers == was.shearers and now.rates == was.rates
-}
-
-// The number moves only when an open day is signed off, and never back, so none is used twice.
-fn numbers_sign_offs(was: Day, now: Day) -> Bool {
-  is_new = now.is_signed_off and not was.is_signed_off
-  i128(now.sign_offs) - i128(was.sign_offs) == if is_new { 1 } else { 0 }
-}
-
-fn rates_every_sheep(day: Day) -> Bool {
-  every _, shearer in day.shearers {
-    every run, count in shearer.counts { count == 0 or day.rates.has(run) }
-  }
-}
-
-// An older release may have saved a blank name, which mustn't stop that day's other entries.
-fn gives_no_blank_name(was: Day, now: Day) -> Bool {
-  every stand, shearer in now.shearers {
-    was.shearers.get(stand)?.name == shearer.name or not names.is_blank(shearer.name)
-  }
-}
-
-// A key is slow to make, so a count makes none, and a carry-over makes each name's just once.
-fn gives_only_free_names(was: Day, now: Day) -> Bool {
-  claim result == every stand, shearer in now.shearers {
-    was.shearers.get(stand)?.name == shearer.name or every other_stand, other in now.shearers {
-      other_stand == stand or names.key(other.name) != names.key(shearer.name)
-    }
-  }
-
-  if now.shearers.all((stand, shearer) => was.shearers.get(stand)?.name == shearer.name) {
-    return true
-  }
-
-  keys = now.shearers.map((stand, shearer) => (stand, names.key(shearer.name)))
-  keys.all(((stand, key)) => {
-    was.shearers.get(stand)?.name == now.shearers[stand].name
-      or keys.all(((other, other_key)) => other == stand or other_key != key)
+// Whether the rule holds of each day that changed, as it was and as it is now. A new date's day was
+// empty, and no rule allows a date to be deleted.
+inline fn each_change(before: Days, after: Days, rule: fn(Day, Day) -> Bool) -> Bool {
+  after.all_changes(before, (_, earlier, later) => {
+    now = later else return false
+    if earlier is some(was) { rule(was.day, now.day) } else { rule(Day(), now.day) }
   })
+}
+
+inline fn keep_change_rules(before: Days, after: Days, edit tx: Tx) {
+  tx.guard_rule("only a manager changes a day", is_by_manager(before, after, tx.role))
+
+  var kept = tx.keeps_rule("a change to a day raises its revision", raises_revision(before, after))
+  proved require kept
+
+  kept = tx.keeps_rule("a change is to one date only", changes_one_date(before, after))
+  proved require kept
+}
+
+fn is_by_manager(before: Days, after: Days, role: Int) -> Bool {
+  after.all_changes(before, (_, _, _) => role >= access.manager_role)
+}
+
+fn raises_revision(before: Days, after: Days) -> Bool {
+  after.all_changes(before, (_, earlier, later) => {
+    later is some(saved) and saved.revision > (earlier?.revision else 0)
+  })
+}
+
+fn changes_one_date(before: Days, after: Days) -> Bool {
+  after.all_changes(before, (date, _, _) => {
+    after.all_changes(before, (other, _, _) => other == date)
+  })
+}
+
+inline fn keep_count_rules(before: Days, after: Days, edit tx: Tx) {
+  var kept = tx.keeps_rule("no count is lost", each_change(before, after, loses_no_count))
+  proved require kept
+
+  kept = tx.keeps_rule(
+    "a change replaces at most one count",
+    each_change(before, after, replaces_at_most_one_count),
+  )
+  proved require kept
 }
 
 // A run that was counted stays counted, unless its shearer is taken off and it had no sheep.
@@ -217,3 +137,96 @@ fn has_other_count(day: Day, stand: Stand, run: Run, count: Count) -> Bool {
     and shearer.counts.get(run) is some(latest)
     and latest != count
 }
+
+inline fn keep_sign_off_rules(before: Days, after: Days, edit tx: Tx) {
+  var kept =
+    tx.keeps_rule("a signed-off day can only be reopened", each_change(before, after, only_reopens))
+  proved require kept
+
+  kept = tx.keeps_rule(
+    "each sign-off has the next number",
+    each_change(before, after, numbers_sign_offs),
+  )
+  proved require kept
+
+  kept = tx.keeps_rule(
+    "a signed-off day has a rate for every sheep",
+    each_change(before, after, rates_every_sheep),
+  )
+  proved require kept
+}
+
+fn only_reopens(was: Day, now: Day) -> Bool {
+  not was.is_signed_off or (now.shearers == was.shearers and now.rates == was.rates)
+}
+
+// The number moves only when an open day is signed off, and never back, so none is used twice.
+fn numbers_sign_offs(was: Day, now: Day) -> Bool {
+  is_new = now.is_signed_off and not was.is_signed_off
+
+  // A saved number may be any Int, so the difference of two could overflow one and panic.
+  i128(now.sign_offs) - i128(was.sign_offs) == if is_new { 1 } else { 0 }
+}
+
+fn rates_every_sheep(_was: Day, now: Day) -> Bool {
+  not now.is_signed_off or every _, shearer in now.shearers {
+    every run, count in shearer.counts { count == 0 or now.rates.has(run) }
+  }
+}
+
+inline fn keep_name_rules(before: Days, after: Days, edit tx: Tx) {
+  var kept =
+    tx.keeps_rule("no blank name is given", each_change(before, after, gives_no_blank_name))
+  proved require kept
+
+  kept =
+    tx.keeps_rule("a name is on one stand only", each_change(before, after, gives_only_free_names))
+  proved require kept
+}
+
+// An older release may have saved a blank name, which mustn't stop that day's other entries.
+fn gives_no_blank_name(was: Day, now: Day) -> Bool {
+  every stand, shearer in now.shearers {
+    was.shearers.get(stand)?.name == shearer.name or not names.is_blank(shearer.name)
+  }
+}
+
+// A key is slow to make, so a count makes none, and a carry-over makes each name's just once.
+fn gives_only_free_names(was: Day, now: Day) -> Bool {
+  claim result == every stand, shearer in now.shearers {
+    was.shearers.get(stand)?.name == shearer.name or every other_stand, other in now.shearers {
+      other_stand == stand or names.key(other.name) != names.key(shearer.name)
+    }
+  }
+
+  if now.shearers.all((stand, shearer) => was.shearers.get(stand)?.name == shearer.name) {
+    return true
+  }
+
+  keys = now.shearers.map((stand, shearer) => (stand, names.key(shearer.name)))
+  keys.all(((stand, key)) => {
+    was.shearers.get(stand)?.name == now.shearers[stand].name
+      or keys.all(((other, other_key)) => other == stand or other_key != key)
+  })
+}
+
+spec fn State.has_distinct_names(self) -> Bool {
+  every date: time.Date {
+    if @days.row(date) is some(saved) {
+      every stand, shearer in saved.day.shearers {
+        every other_stand, other in saved.day.shearers {
+          other_stand == stand or are_different(other.name, shearer.name)
+        }
+      }
+    }
+  }
+}
+
+// `names.key` builds a text, so the prover doesn't take it for granted that it returns.
+spec fn are_different(a: Name, b: Name) -> Bool {
+  if names.key(a) returns key {
+    if names.key(b) returns other_key { key != other_key }
+  }
+}
+
+pub proof fn new_state_has_distinct_names() { claim State {}.has_distinct_names() }

@@ -3,9 +3,29 @@ import csv
 import time
 import unicode
 
+pub fn column_of(heading: Str, headings: [Text]) -> Int {
+  headings.find(heading) else panic("the sheet has that heading")
+}
+
+// Adds rows to a sheet, and guards their cells in the columns that hold a name or a class.
+pub fn write_rows(edit sheet: csv.Writer, rows: [List<Text>], name_columns: [Int]) {
+  var formats = List<csv.ColumnFormat>()
+  for column in name_columns { formats.grow_to(column + 1, :general) }
+
+  for i, row in rows {
+    // A shearer may have over a thousand rows, so a cell that repeats keeps its format.
+    for column in name_columns {
+      if i == 0 or row[column] != rows[i - 1][column] { formats[column] = format_of(row[column]) }
+    }
+
+    // There are no nulls, but only this call takes a format for each cell.
+    sheet.write_row_with_nulls(row, [], formats)
+  }
+}
+
 // The writer puts a ' before any of its `:codes` that has a digit. If we added the ' ourselves, it
 // would add a second.
-pub fn format_of(name: Str) -> csv.ColumnFormat {
+fn format_of(name: Str) -> csv.ColumnFormat {
   if is_month_and_number(unicode.trim(name)) { :codes } else { :words }
 }
 

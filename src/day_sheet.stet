@@ -10,6 +10,9 @@ import ./refusals { Refusal }
 import ./state { database }
 import ./tally { Run }
 
+const headings: List<Text> = ["date", "rank", "stand", "shearer", "tally", "penalty marks"]
+const shearer_column = cells.column_of("shearer", headings)
+
 pub fn add_routes(edit router: http.Router<Text>) {
   router.read("GET /days/:date/tallies.csv", download)
 }
@@ -36,12 +39,8 @@ fn sheet_of(shown: Board) -> csv.Writer {
     rows_of(shown).get(csv.Writer.write_row_with_nulls.calls.size) is some(row) and given == row
   }
 
-  // There are no nulls, but only this call takes a format for each cell.
   var sheet = csv.Writer.for_people(',')
-  for row in rows_of(shown) {
-    sheet.write_row_with_nulls(row, [], [:general, :general, :general, cells.format_of(row[3])])
-  }
-
+  cells.write_rows(edit sheet, rows_of(shown), [shearer_column])
   sheet
 }
 
@@ -55,7 +54,6 @@ fn rows_of(shown: Board) -> List<List<Text>> {
   }
 
   runs = counted_runs(shown)
-  headings: List<Text> = ["date", "rank", "stand", "shearer", "tally", "penalty marks"]
   first: List<List<Text>> = [headings + runs.map(run => "run {run}")]
   first + shown.places.map(place => row_of(shown.date, place, runs))
 }

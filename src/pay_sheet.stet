@@ -11,6 +11,14 @@ import ./state { State, database }
 
 const max_dates = 31
 
+const headings: List<Text> = [
+  "shearer", "date", "sign-off", "class", "rate per 100", "sheep", "pay", "total",
+]
+
+const shearer_column = cells.column_of("shearer", headings)
+const class_column = cells.column_of("class", headings)
+const total_column = cells.column_of("total", headings)
+
 pub fn add_routes(edit router: http.Router<Text>) {
   // The largest sheet that the limits allow is over 130 MB, and making it takes a few times that.
   router.with(http.Options { memory: 1 << 30 }, group => group.read("GET /pay.csv", download))
@@ -34,19 +42,20 @@ fn download(_: SignedIn<Text>, request: Request, range: Range) -> Response {
 }
 
 fn days_to_pay(state: State, range: Range) -> List<DatedDay> {
-  // It gives each day in the range that was worked, once, and only if they're all signed off.
+  // It gives each day in the range that has shearers or was ever signed off, once, and only if
+  // they're all signed off now.
   claim succeeds
-    == ((any date: time.Date { is_worked(state, range, date) }) and every date: time.Date {
-      if is_worked(state, range, date) { state.day(date).is_signed_off }
+    == ((any date: time.Date { is_to_be_paid(state, range, date) }) and every date: time.Date {
+      if is_to_be_paid(state, range, date) { state.day(date).is_signed_off }
     })
 
   claim if succeeds {
     pay.are_in_order(result)
       and (every dated in result {
-        is_worked(state, range, dated.date) and identical(dated.day, state.day(dated.date))
+        is_to_be_paid(state, range, dated.date) and identical(dated.day, state.day(dated.date))
       })
       and every date: time.Date {
-        if is_worked(state, range, date) {
+        if is_to_be_paid(state, range, date) {
           any dated in result { dated.date == date }
         }
       }
@@ -72,24 +81,16 @@ fn days_to_pay(state: State, range: Range) -> List<DatedDay> {
   days
 }
 
-spec fn is_worked(state: State, range: Range, date: time.Date) -> Bool {
+spec fn is_to_be_paid(state: State, range: Range, date: time.Date) -> Bool {
   range.from <= date <= range.to
     and (not state.day(date).shearers.is_empty() or state.day(date).sign_offs > 0)
 }
 
 fn sheet_of(slips: [Payslip]) -> csv.Writer {
   var sheet = csv.Writer.for_people(',')
-  sheet.write_row(["shearer", "date", "sign-off", "class", "rate per 100", "sheep", "pay", "total"])
+  sheet.write_row(headings)
   for slip in slips {
-    name_format = cells.format_of(slip.shearer)
-    for row in rows_of(slip) {
-      // There are no nulls, but only this call takes a format for each cell.
-      sheet.write_row_with_nulls(
-        row,
-        [],
-        [name_format, :general, :general, cells.format_of(row[3])],
-      )
-    }
+    cells.write_rows(edit sheet, rows_of(slip), [shearer_column, class_column])
   }
 
   sheet
@@ -97,7 +98,7 @@ fn sheet_of(slips: [Payslip]) -> csv.Writer {
 
 fn rows_of(slip: Payslip) -> List<List<Text>> {
   var rows = slip.shifts.flat_map(shift => shift.lines.map(line => row_of(slip, shift, line)))
-  rows[rows.size - 1][7] = dollars(slip.cents)
+  rows[rows.size - 1][total_column] = dollars(slip.cents)
   rows
 }
 

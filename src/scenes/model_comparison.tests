@@ -16,10 +16,10 @@ with scenarios
 
 fn expect_pay_matches(model: Model, days: [ShedDay]) {
   sheet = get_pay(days[0].date, days[days.size - 1].date)
-  worked = days.filter(day => model.has_shearers(day) or model.sign_offs(day) > 0)
-  if worked.is_empty() {
+  to_pay = days.filter(day => model.has_shearers(day) or model.sign_offs(day) > 0)
+  if to_pay.is_empty() {
     expect is_refused(sheet, 404, "no_shearers")
-  } else if worked.first_where(day => not model.is_signed_off(day)) is some(open) {
+  } else if to_pay.first_where(day => not model.is_signed_off(day)) is some(open) {
     expect is_refused_naming(sheet, "not_signed_off", open.date)
   } else {
     expect csv.rows(sheet.body, ',')[1..] == model.pay_rows(days)

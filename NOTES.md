@@ -19,7 +19,7 @@
 9. An entry that was saved under an idempotency key is never made again by a retry, whatever the clock does.
    The one exception is a key that an older release dropped (see README.md).
 10. A signed-off day never changes until it's reopened, however entries race, so a date and sign-off number
-    always stand for the same names, counts and rates.
+    always stand for the same names, counts and rates. README.md warns of restoring an older copy of the data.
 11. Every sheep counted in the range is on the pay sheet exactly once, under its shearer and at its run's
     rate, and splitting a range in two never changes anyone's total pay.
 12. No pay sheet is given for a range while a reopened day in it is still open, even one with no shearers.
@@ -35,8 +35,6 @@
   the day is signed off.
 - A name is 1 to 100 printable characters, and they can't all be spaces or invisible. Two shearers of one
   name need telling apart, as in "Tama R", even on different days, or the pay sheet takes them for one.
-- A blank or twin name that an older release saved stays until it's corrected. All the blank names in a range
-  are paid as one shearer.
 - Runs may be entered in any order, or skipped. A count that was entered for the wrong run is recounted to 0.
 - A recount can itself be recounted. A dispute isn't recorded, and the disputed count stands until its
   recount is entered.
